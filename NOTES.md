@@ -1,0 +1,26 @@
+# Notes
+
+## Open questions about the spec
+- **Should X be allowed for any digit?** The spec speaks of a digit that can't be read, but asks
+  for levels 0 and 1, where X stands only for the last one or two digits of a lone year, or for a
+  whole month or day. So `1850-03-1X` and `185X-03` (level 2) are reported as unsupported, and left
+  as written.
+- **May level 1's features be combined?** The standard shows no mark on a date with X (`185X?`), and
+  puts X in an interval (`1850-03-XX/1850-04`) at level 2. Their meaning is plain, so both are
+  accepted.
+- **What is leeway measured in?** One number of days, on each side of a marked date, whatever its
+  precision and whichever its mark. `%` gets it once.
+- **Does a mark on one end of an interval loosen the other?** No. A death in `1850-03-10/1850-03-20~`
+  is on 10 March at the earliest, so it can prove a conflict with no leeway given.
+- **Is a leading zero an invented digit?** It's taken to be, since the `1` of `1850-03-1` may be what
+  is left of `12`. Such a date is reported, and not padded.
+
+## Rules that must always hold
+1. A burial is flagged exactly when its latest possible day is before the earliest possible day of
+   death. If the two could be in order, or on the same day, it's never flagged.
+2. An uncertain or approximate date proves nothing unless I've said how much leeway it gets.
+3. Normalizing never drops a mark of doubt, and never invents, loses or changes a digit or an X.
+4. An impossible date is reported with its location and the reason, and a real one never is.
+5. Seasons, times of day and years beyond four digits are reported as unsupported, and never
+   guessed at.
+6. Every entry comes back, in order. Whatever isn't a valid date comes back just as I wrote it.
