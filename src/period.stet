@@ -1,0 +1,122 @@
+// The days that one date stands for, such as the 3,652 of 185X. Marks and intervals aren't read
+// here.
+import time
+import ./calendar { Day, Year, is_before }
+import ./problem { Problem }
+
+pub data Period { first: Day, last: Day }
+
+type Digit = Int where 0 <= it <= 9
+type TwoDigits = Int where 0 <= it <= 99
+type FourDigits = Int where 0 <= it <= 9999
+
+pub fn Period.read(text: [u8]) -> Period fails Problem {
+  // The period has every day that agrees with the written digits, and no other.
+  claim if succeeds {
+    every day: Day { agrees(text, day) == result.holds(day) }
+  }
+
+  claim if succeeds {
+    has_level_1_form(unsigned(text)) and agrees(text, result.first)
+  }
+
+  // A real date is never refused.
+  claim if fails and has_level_1_form(unsigned(text)) {
+    every day: Day { not agrees(text, day) }
+  }
+
+  is_negative = text.first() == '-'
+  match if is_negative { text[1..] } else { text } {
+    [a, b, 'X', 'X'] => years(is_negative, four_digits(a, b, '0', '0'), four_digits(a, b, '9', '9'))
+    [a, b, c, 'X'] => years(is_negative, four_digits(a, b, c, '0'), four_digits(a, b, c, '9'))
+    [a, b, c, d] | [a, b, c, d, '-', 'X', 'X'] | [a, b, c, d, '-', 'X', 'X', '-', 'X', 'X'] =>
+      years(is_negative, four_digits(a, b, c, d), four_digits(a, b, c, d))
+    [a, b, c, d, '-', e, f] | [a, b, c, d, '-', e, f, '-', 'X', 'X'] =>
+      one_month(signed(is_negative, four_digits(a, b, c, d)), two_digits(e, f))
+    [a, b, c, d, '-', e, f, '-', g, h] =>
+      one_day(signed(is_negative, four_digits(a, b, c, d)), two_digits(e, f), two_digits(g, h))
+    else => fail Problem.malformed(:other)
+  }
+}
+
+// Behind a minus sign the highest digits are the earliest year, and the latest is -0001 at most.
+fn years(is_negative: Bool, low: FourDigits, high: FourDigits) -> Period {
+  first = signed(is_negative, if is_negative { high } else { low })
+  last = if is_negative { -max(low, 1) } else { high }
+  Period { first: Day.first_of(first, 1), last: Day.last_of(last, 12) }
+}
+
+fn one_month(year: Year, month: TwoDigits) -> Period {
+  real_month = month_of_year(month)
+  Period { first: Day.first_of(year, real_month), last: Day.last_of(year, real_month) }
+}
+
+fn one_day(year: Year, month: TwoDigits, day: TwoDigits) -> Period {
+  real_month = month_of_year(month)
+  if not 1 <= day <= time.days_in_month(year, real_month) {
+    fail Problem.impossible(:no_such_day(year, real_month, day))
+  }
+
+  real_day = Day { year, month: real_month, day }
+  Period { first: real_day, last: real_day }
+}
+
+fn month_of_year(month: TwoDigits) -> time.Month {
+  time.Month.of(month) else fail Problem.impossible(:no_such_month(month))
+}
+
+fn signed(is_negative: Bool, digits: FourDigits) -> Year {
+  if is_negative and digits == 0 { fail Problem.malformed(:negative_zero) }
+  if is_negative { -digits } else { digits }
+}
+
+fn four_digits(a: u8, b: u8, c: u8, d: u8) -> FourDigits {
+  two_digits(a, b) * 100 + two_digits(c, d)
+}
+
+fn two_digits(tens: u8, ones: u8) -> TwoDigits { digit(tens) * 10 + digit(ones) }
+
+fn digit(byte: u8) -> Digit {
+  if not byte.is_digit() { fail Problem.malformed(:other) }
+  Int(byte - '0')
+}
+
+pub spec fn Period.holds(self, day: Day) -> Bool {
+  not is_before(day, @first) and not is_before(@last, day)
+}
+
+// Write the day out in full. Does it have the text's sign, and each digit that the text gives?
+pub spec fn agrees(text: [u8], day: Day) -> Bool {
+  date = unsigned(text)
+  year = if day.year < 0 { -day.year } else { day.year }
+  (date.size < text.size) == (day.year < 0)
+    and allows(date, 0, year / 1000)
+    and allows(date, 1, year / 100 % 10)
+    and allows(date, 2, year / 10 % 10)
+    and allows(date, 3, year % 10)
+    and allows(date, 5, day.month / 10)
+    and allows(date, 6, day.month % 10)
+    and allows(date, 8, day.day / 10)
+    and allows(date, 9, day.day % 10)
+}
+
+spec fn allows(date: [u8], at: Size, value: Int) -> Bool {
+  at >= date.size or date[at] == 'X' or Int(date[at]) == Int('0') + value
+}
+
+spec fn unsigned(text: [u8]) -> [u8] {
+  if text.size > 0 and text[0] == '-' { text[1..] } else { text }
+}
+
+spec fn has_level_1_form(date: [u8]) -> Bool {
+  ["9999", "999X", "99XX", "9999-99", "9999-XX", "9999-99-99", "9999-99-XX", "9999-XX-XX"].any(
+    form => has_form(date, form.bytes)
+  )
+}
+
+// In a form, 9 stands for any digit.
+spec fn has_form(date: [u8], form: [u8]) -> Bool {
+  date.size == form.size and every i in 0..form.size {
+    if form[i] == '9' { '0' <= date[i] <= '9' } else { date[i] == form[i] }
+  }
+}
