@@ -2,20 +2,34 @@
 import time
 import ./calendar { Year }
 
-pub type Problem = impossible(Impossible) | malformed(Malformed)
+pub type Problem = impossible(Impossible) | unsupported(Unsupported) | malformed(Malformed)
 
 // It's well written, but there's no such date.
 pub type Impossible = no_such_month(Int) | no_such_day(year: Year, month: time.Month, day: Int)
 
+// It's EDTF, but not a part that this program covers.
+pub table Unsupported | reason: Str {
+  season              | "seasons aren't supported"
+  time_of_day         | "times of day aren't supported"
+  long_year           | "years beyond four digits aren't supported"
+  inner_x             | "X can only end a lone year (185X, 18XX), or be a whole month or day (1850-03-XX, 1850-XX-XX)"
+  inner_mark          | "a mark of doubt can only follow the whole date"
+  set                 | "sets of dates aren't supported"
+  significant_digits  | "significant digits aren't supported"
+}
+
 // It isn't EDTF.
 pub table Malformed | reason: Str {
   negative_zero     | "the year 0000 has no minus sign"
+  too_few_digits    | "a year needs four digits, and a month or day needs two"
+  not_ascii         | "it has a character that EDTF doesn't use, such as a long dash or a no-break space"
   other             | "expected YYYY, YYYY-MM or YYYY-MM-DD, with X for unspecified digits"
 }
 
 pub fn Problem.reason(self) -> Text {
   match self {
     :impossible(impossible) => impossible.reason()
+    :unsupported(unsupported) => unsupported.reason
     :malformed(malformed) => malformed.reason
   }
 }

@@ -1,0 +1,49 @@
+test "each mark makes a date doubtful, and leaves its days alone" {
+  text = each("1850", "1850-03", "1850-03-04", "185X", "1850-03-XX", "-0044")
+  plain = Date.read(text)
+  expect not plain.is_doubtful
+  expect Date.read(text + each("?", "~", "%")) == Date { ..plain, is_doubtful: true }
+}
+
+test "a mark doesn't excuse an impossible date" {
+  expect Date.read(each("1850-02-30?", "1850-02-30~")) fails :impossible(:no_such_day(1850, 2, 30))
+}
+
+test "seasons are unsupported" {
+  expect Date.read(
+    each("1850-21", "1850-24", "1850-22?", "1850-41", "-0044-21", "185X-21")
+  ) fails :unsupported(:season)
+}
+
+test "other months that don't exist are impossible" {
+  expect Date.read(each("1850-20", "1850-42", "1850-21-01", "1850-21-XX")) fails :impossible(
+    :no_such_month(_)
+  )
+}
+
+test "times of day are unsupported" {
+  time = each("T23:20:30", "T23:20:30Z", "T23:20:30-04", "T23:20:30+04:30", "T10", " 10:30")
+  expect Date.read("1850-03-04{time}") fails :unsupported(:time_of_day)
+}
+
+test "years beyond four digits are unsupported" {
+  text = each("Y170000002", "Y-170000002", "Y17E7", "12345", "-12345", "+12345-01-01", "18500304")
+  expect Date.read(text) fails :unsupported(:long_year)
+}
+
+test "level 2 is unsupported" {
+  expect Date.read(
+    each("1850-03-1X", "185X-03", "1850-XX-04", "18X0", "1XXX", "XXXX-XX-XX")
+  ) fails :unsupported(:inner_x)
+  expect Date.read(each("1850?-03-04", "?1850", "1850-~03-04?")) fails :unsupported(:inner_mark)
+  expect Date.read(each("[1850,1851]", "\{1850..1852}")) fails :unsupported(:set)
+  expect Date.read("1950S2") fails :unsupported(:significant_digits)
+}
+
+test "what isn't EDTF is malformed" {
+  expect Date.read(each("1850-3-4", "850", "185?", "1850-03-1?")) fails :malformed(:too_few_digits)
+  expect Date.read(each("1850–03", "1850\u{a0}")) fails :malformed(:not_ascii)
+  expect Date.read(
+    each("?", "Y", "YULE", "C. 1850", "04-03-1850", "18?0", "1850-03-04T", "1850-")
+  ) fails :malformed(:other)
+}

@@ -1,0 +1,77 @@
+// Works out what a refused date was meant to be. This only chooses the reason that's reported, and
+// never gets a date accepted.
+import ./problem { Problem }
+
+const digits = ascii_set("0123456789")
+const digits_or_x = ascii_set("0123456789X")
+const date_characters = ascii_set("0123456789X-")
+const marks = ascii_set("?~%")
+
+// The widths of a year, a month and a day.
+const full_widths = [4, 2, 2]
+
+// `text` is one date in its normal spelling, without its final mark, and `problem` is why it
+// couldn't be read.
+pub fn diagnose(text: Str, problem: Problem) -> Problem {
+  date = text.trim_prefix("-")
+  fields = date.split('-').list()
+  if is_season(fields) { return :unsupported(:season) }
+  if problem is not :malformed(:other) { return problem }
+
+  if has_long_year(text) { return :unsupported(:long_year) }
+  if has_time_of_day(date) { return :unsupported(:time_of_day) }
+  if has_full_fields(fields) { return :unsupported(:inner_x) }
+  if has_full_fields(fields.map(field => field.trim_chars(marks))) {
+    return :unsupported(:inner_mark)
+  }
+
+  if text.first_bytes(1) is "[" | "\{" { return :unsupported(:set) }
+  if has_significant_digits(date) { return :unsupported(:significant_digits) }
+  if has_short_fields(fields) { return :malformed(:too_few_digits) }
+  if not text.is_ascii() { return :malformed(:not_ascii) }
+
+  problem
+}
+
+// Level 1 has the seasons 21 to 24. Level 2 goes on to 41, with hemispheres, quarters and halves.
+fn is_season(fields: [Str]) -> Bool {
+  [_, month] = fields else return false
+  has_full_fields(fields) and month.parse_digits(10) is some(21..=41)
+}
+
+// EDTF writes Y170000002, and ISO 8601 writes +12345.
+fn has_long_year(text: Str) -> Bool {
+  if text.strip_prefix("Y") is some(year) { return year.trim_prefix("-").skip(0, digits) > 0 }
+  text.trim_prefix("-").trim_prefix("+").skip(0, digits_or_x) > 4
+}
+
+// EDTF writes 1850-03-04T10:30:00, and a spreadsheet puts a space for the T.
+fn has_time_of_day(date: Str) -> Bool {
+  rest = date.trim_start_chars(date_characters)
+  if rest.size == date.size { return false }
+  (rest.starts_with("T") and rest.skip(1, digits) > 1) or (rest.starts_with(" ") and rest.has(':'))
+}
+
+// As in 1950S2.
+fn has_significant_digits(date: Str) -> Bool {
+  (year, some(count)) = date.cut('S') else return false
+  year.size == 4 and is_number(year) and is_number(count)
+}
+
+fn has_full_fields(fields: [Str]) -> Bool {
+  widths = fields.map(field => field.size)
+  fields.all(is_number) and widths == full_widths.first_items(fields.size)
+}
+
+fn has_short_fields(fields: [Str]) -> Bool {
+  if fields.size > full_widths.size { return false }
+  for at, field in fields {
+    if not is_number(field) or field.size > full_widths[at] { return false }
+  }
+
+  true
+}
+
+fn is_number(field: Str) -> Bool {
+  not field.is_empty() and field.skip(0, digits_or_x) == field.size
+}
