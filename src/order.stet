@@ -1,0 +1,64 @@
+// Decides whether one date definitely comes before another.
+import ./calendar { Day, is_before }
+import ./date { Date }
+
+// How many days a doubtful date may be off by, in either direction.
+pub type Leeway = Int where it >= 0
+
+// With no leeway given, a doubtful date could be any day at all.
+pub fn definitely_precedes(a: Date, b: Date, leeway: Leeway?) -> Bool {
+  claim result
+    == (has_limits(a, leeway) and has_limits(b, leeway) and latest(a, leeway) < earliest(b, leeway))
+  claim if leeway is none and (a.is_doubtful or b.is_doubtful) { not result }
+
+  doubtful_dates = Int(a.is_doubtful) + Int(b.is_doubtful)
+  gap = b.period.first.number() - a.period.last.number()
+  match leeway {
+    some(days) => gap > i128(days) * doubtful_dates
+    none => gap > 0 and doubtful_dates == 0
+  }
+}
+
+// Is `a` before `b` as they're written, with only the lack of a leeway leaving that unsettled?
+pub fn needs_leeway(a: Date, b: Date, leeway: Leeway?) -> Bool {
+  leeway is none and definitely_precedes(a, b, 0) and not definitely_precedes(a, b, none)
+}
+
+pub spec fn has_limits(date: Date, leeway: Leeway?) -> Bool {
+  not date.is_doubtful or leeway is not none
+}
+
+pub spec fn earliest(date: Date, leeway: Leeway?) -> Int {
+  date.period.first.number() - slack(date, leeway)
+}
+
+pub spec fn latest(date: Date, leeway: Leeway?) -> Int {
+  date.period.last.number() + slack(date, leeway)
+}
+
+spec fn slack(date: Date, leeway: Leeway?) -> Int {
+  if date.is_doubtful and leeway is some(days) { days } else { 0 }
+}
+
+spec fn could_be(date: Date, day: Day, leeway: Leeway?) -> Bool {
+  date.period.holds(day)
+    or not has_limits(date, leeway)
+    or earliest(date, leeway) <= day.number() <= latest(date, leeway)
+}
+
+// Whichever days the two dates really were, they were in that order.
+pub proof fn no_false_alarm(a: Date, b: Date, leeway: Leeway?, a_day: Day, b_day: Day) {
+  require could_be(a, a_day, leeway), could_be(b, b_day, leeway)
+
+  claim if definitely_precedes(a, b, leeway) { is_before(a_day, b_day) }
+
+  calendar.numbers_follow_the_calendar(a.period.last, a_day)
+  calendar.numbers_follow_the_calendar(b_day, b.period.first)
+  calendar.numbers_follow_the_calendar(a_day, b_day)
+}
+
+pub proof fn more_leeway_proves_less(a: Date, b: Date, less: Leeway, more: Leeway) {
+  require less <= more
+
+  claim if definitely_precedes(a, b, more) { definitely_precedes(a, b, less) }
+}

@@ -1,0 +1,45 @@
+fn precedes(a: Str, b: Str, leeway: Leeway? = none) -> Bool {
+  definitely_precedes(Date.read(a), Date.read(b), leeway)
+}
+
+test "a date precedes another only if all of its days do" {
+  expect precedes("1850-03-03", "1850-03-04")
+  expect precedes("1850-02", "1850-03-01")
+  expect precedes("184X", "1850-XX-XX")
+  expect precedes("-0001", "0000")
+  expect not precedes("1850-03-04", "1850-03-04")
+  expect not precedes("1850-03-05", "1850-03-04")
+  expect not precedes("1850-03-XX", "1850-03-31")
+  expect not precedes("1850-01-01", "185X")
+}
+
+test "doubt proves nothing without leeway, however wide the gap" {
+  mark = each("?", "~", "%")
+  expect not precedes("0001{mark}", "9999")
+  expect not precedes("0001", "9999{mark}")
+}
+
+test "leeway widens each doubtful date, and no other" {
+  expect precedes("1850-03-01", "1850-03-02", 1000)
+  expect precedes("1850-03-01?", "1850-03-02", 0)
+  expect precedes("1850-03-01~", "1850-03-11", 9)
+  expect not precedes("1850-03-01~", "1850-03-11", 10)
+  expect precedes("1850-03-01", "1850-03-11%", 9)
+  expect not precedes("1850-03-01", "1850-03-11%", 10)
+  expect precedes("1850-03-01?", "1850-03-11~", 4)
+  expect not precedes("1850-03-01?", "1850-03-11~", 5)
+}
+
+test "leeway counts a leap day" {
+  expect precedes("1852-02-28~", "1852-03-01", 1)
+  expect not precedes("1850-02-28~", "1850-03-01", 1)
+}
+
+expect not precedes("-9999?", "9999?", Int.max_value())
+
+test "leeway is asked for only where it could settle something" {
+  expect needs_leeway(Date.read("1849?"), Date.read("1850"), none)
+  expect not needs_leeway(Date.read("1849?"), Date.read("1850"), 30)
+  expect not needs_leeway(Date.read("1849"), Date.read("1850"), none)
+  expect not needs_leeway(Date.read("1850?"), Date.read("1850"), none)
+}
