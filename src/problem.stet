@@ -5,7 +5,10 @@ import ./calendar { Year }
 pub type Problem = impossible(Impossible) | unsupported(Unsupported) | malformed(Malformed)
 
 // It's well written, but there's no such date.
-pub type Impossible = no_such_month(Int) | no_such_day(year: Year, month: time.Month, day: Int)
+pub type Impossible =
+  | no_such_month(Int)
+  | no_such_day(year: Year, month: time.Month, day: Int)
+  | ends_before_start
 
 // It's EDTF, but not a part that this program covers.
 pub table Unsupported | reason: Str {
@@ -23,6 +26,8 @@ pub table Malformed | reason: Str {
   negative_zero     | "the year 0000 has no minus sign"
   too_few_digits    | "a year needs four digits, and a month or day needs two"
   not_ascii         | "it has a character that EDTF doesn't use, such as a long dash or a no-break space"
+  no_ends           | "an interval needs a date at one end or both"
+  many_slashes      | "an interval has one slash, and a date is written YYYY-MM-DD"
   other             | "expected YYYY, YYYY-MM or YYYY-MM-DD, with X for unspecified digits"
 }
 
@@ -43,5 +48,6 @@ fn Impossible.reason(self) -> Text {
       "{year} is not a leap year in the Gregorian calendar, which EDTF uses"
     :no_such_day(year, month, _) =>
       "{time.month_names[month - 1]} {year} has {time.days_in_month(year, month)} days"
+    :ends_before_start => "the interval ends before it starts"
   }
 }

@@ -1,0 +1,40 @@
+fn read(text: Str) -> Span { Span.read(text, none) }
+
+expect read("1850-03?") == Span { start: Date.read("1850-03?"), end: Date.read("1850-03?") }
+
+test "each end has its own precision and its own doubt" {
+  expect read("1850-03-04/1851~")
+    == Span { start: Date.read("1850-03-04"), end: Date.read("1851~") }
+  expect read("184X?/1850-03-XX")
+    == Span { start: Date.read("184X?"), end: Date.read("1850-03-XX") }
+}
+
+test "an open or unknown end sets no limit" {
+  expect read(each("1850/..", "1850/")) == Span { start: Date.read("1850"), end: none }
+  expect read(each("../1850", "/1850")) == Span { start: none, end: Date.read("1850") }
+}
+
+test "the ends may overlap" {
+  span = read(each("1850-03-04/1850-03-04", "1850-12-31/1850", "1850/1850-01-01", "1859/185X"))
+  expect not span.needs_leeway(none)
+}
+
+test "an interval that definitely runs backward is impossible" {
+  expect read(each("1850-03-05/1850-03-04", "1851/1850-12")) fails :impossible(:ends_before_start)
+  expect Span.read("1850-03-10~/1850-03-04", 5) fails :impossible(:ends_before_start)
+}
+
+test "doubt may account for an interval that runs backward" {
+  expect not Span.read("1850-03-10~/1850-03-04", 6).needs_leeway(6)
+  expect read("1850-03-10~/1850-03-04").needs_leeway(none)
+}
+
+test "a problem at either end is the interval's" {
+  expect read(each("1850-13/1851", "1849/1850-13")) fails :impossible(:no_such_month(13))
+  expect read(each("1850-21/..", "/1850-21")) fails :unsupported(:season)
+  expect read("1700/01") fails :malformed(:too_few_digits)
+}
+
+expect read(each("/", "../..", "/..", "../")) fails :malformed(:no_ends)
+expect read(each("04/03/1850", "1850//", "1850/1851/1852")) fails :malformed(:many_slashes)
+expect read(each("..", "1850/...", "1850/..?", "1850/?")) fails :malformed(:other)
