@@ -7,9 +7,7 @@ const spaces = ascii_set(" \t\r\n")
 // Drops the spaces around each date and before its mark, writes x as X, and merges a run of marks
 // into one. The result needn't be a valid date.
 pub fn normalize(text: Str) -> Text {
-  claim substance(result.bytes) == substance(text.bytes)
-  claim has_same_doubt(result.cut('/').0.bytes, text.cut('/').0.bytes)
-  claim has_same_doubt((result.cut('/').1 else "").bytes, (text.cut('/').1 else "").bytes)
+  claim is_faithful(result, text)
 
   (start, rest) = text.cut('/')
   end = rest else return normalize_date(text)
@@ -48,12 +46,19 @@ table mark(is_uncertain: Bool, is_approximate: Bool) -> Str {
   true  | true  => "%"
 }
 
+// The digits are the same, and each end of an interval has the doubt that it was written with.
+pub spec fn is_faithful(normal: Str, written: Str) -> Bool {
+  substance(normal.bytes) == substance(written.bytes)
+    and has_same_doubt(normal.cut('/').0.bytes, written.cut('/').0.bytes)
+    and has_same_doubt((normal.cut('/').1 else "").bytes, (written.cut('/').1 else "").bytes)
+}
+
 // Everything but the spaces and marks, in capitals: each digit, X, hyphen and slash, in order.
-pub spec fn substance(text: [u8]) -> [u8] {
+spec fn substance(text: [u8]) -> [u8] {
   text.filter(c => c is not ' ' | '\t' | '\r' | '\n' | '?' | '~' | '%').map(c => c.upper_ascii())
 }
 
-pub spec fn has_same_doubt(a: [u8], b: [u8]) -> Bool {
+spec fn has_same_doubt(a: [u8], b: [u8]) -> Bool {
   (a.has('?') or a.has('%')) == (b.has('?') or b.has('%'))
     and (a.has('~') or a.has('%')) == (b.has('~') or b.has('%'))
 }
