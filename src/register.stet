@@ -1,0 +1,87 @@
+// A register is a CSV file whose header has the columns "death" and "burial", among any others.
+import csv
+import ./entry { Cell, Entry, Event, Finding }
+import ./order { Leeway }
+
+pub data Checked { normalized: Text, entry_count: Int, remarks: List<Remark> }
+
+// `line` is where the entry starts, since a quoted cell may have line breaks.
+pub data Remark { line: Int, topic: Topic }
+pub type Topic = dates(Entry, Finding) | cell_count(found: Int, expected: Int)
+
+// Why the file as a whole can't be checked.
+pub type Unreadable =
+  | not_utf8(line: Int)
+  | not_csv(csv.ParseError)
+  | missing_column(Event)
+  | repeated_column(Event)
+
+pub fn check(contents: [u8], leeway: Leeway?) -> Checked fails Unreadable {
+  text = contents.utf8() else fail Unreadable.not_utf8(first_line_not_utf8(contents))
+  check_text(text, leeway) catch csv.ParseError(error) { fail Unreadable.not_csv(error) }
+}
+
+fn check_text(text: Str, leeway: Leeway?) -> Checked {
+  var rows = csv.reader(text, ',')
+  header: List<Text> = if rows.next() { copy rows.row } else { [] }
+  death_column = find_column(header, :death)
+  burial_column = find_column(header, :burial)
+
+  var entry_count = 0, remarks = List<Remark>(), changes = List<csv.Change>()
+  while rows.next() {
+    if rows.row.all(cell => cell.is_blank()) { continue }
+    entry_count += 1
+
+    // A stray or missing comma shifts the columns, so there's no telling which cells are the dates.
+    if rows.row.size != header.size {
+      remarks.push(Remark { line: rows.line, topic: :cell_count(rows.row.size, header.size) })
+      continue
+    }
+
+    entry = Entry {
+      death: Cell.read(rows.row[death_column], leeway),
+      burial: Cell.read(rows.row[burial_column], leeway),
+    }
+
+    for finding in entry.findings(leeway) {
+      remarks.push(Remark { line: rows.line, topic: :dates(entry, finding) })
+    }
+
+    for (column, event) in [(death_column, Event.death), (burial_column, Event.burial)] {
+      normal = entry.cell(event).text
+      if normal != rows.row[column] { changes.push(:set(rows.row_number, column, normal)) }
+    }
+  }
+
+  normalized = csv.with_changes(
+    text,
+    csv.Writer.for_programs(','),
+    changes,
+  ) catch csv.MissingRow(_) {
+    panic("each change is to a row that was just read")
+  }
+
+  Checked { normalized, entry_count, remarks }
+}
+
+fn find_column(header: [Text], event: Event) -> Size {
+  column =
+    header.find_where(name => is_column_for(name, event)) else fail Unreadable.missing_column(event)
+  if header[column + 1..].any(name => is_column_for(name, event)) {
+    fail Unreadable.repeated_column(event)
+  }
+
+  column
+}
+
+fn is_column_for(name: Str, event: Event) -> Bool { name.trim().equals_no_case_ascii(event.name) }
+
+fn first_line_not_utf8(contents: [u8]) -> Int {
+  var number = 1
+  for line in contents.split('\n') {
+    if line.utf8() is none { break }
+    number += 1
+  }
+
+  number
+}
