@@ -1,0 +1,79 @@
+// The report's wording: a line for each remark, and then a summary.
+import printf
+import ./entry { Entry, Event, Finding }
+import ./register { Checked, Remark, Unreadable }
+
+// Each line begins with its kind, so that the report can be searched. A note is about something
+// that couldn't be checked, and needn't be a mistake.
+type Kind = conflict | impossible | unsupported | malformed | note
+
+pub fn has_problems(checked: Checked) -> Bool {
+  checked.remarks.any(remark => kind_of(remark) != :note)
+}
+
+pub fn write(checked: Checked) -> Text {
+  var report = ""
+  for remark in checked.remarks {
+    report.add("line {remark.line}: {kind_of(remark).name}: {describe(remark)}\n")
+  }
+
+  report + summary(checked)
+}
+
+fn summary(checked: Checked) -> Text {
+  conflicts = checked.remarks.count(remark => kind_of(remark) == :conflict)
+  notes = checked.remarks.count(remark => kind_of(remark) == :note)
+  others = checked.remarks.size - conflicts - notes
+  counts = [
+    conflicts.with_noun("burial before death", "burials before death"),
+    others.with_noun("other problem", "other problems"),
+    notes.with_noun("note", "notes"),
+  ]
+  "{checked.entry_count.with_noun("entry", "entries")}: {counts.join(", ")}"
+}
+
+fn kind_of(remark: Remark) -> Kind {
+  match remark.topic {
+    :cell_count(_, _) => :malformed
+    :dates(_, finding) => match finding {
+      :burial_before_death => :conflict
+      :refused(_, :impossible(_)) => :impossible
+      :refused(_, :unsupported(_)) => :unsupported
+      :refused(_, :malformed(_)) => :malformed
+      :blank(_) | :interval_needs_leeway(_) | :order_needs_leeway => :note
+    }
+  }
+}
+
+fn describe(remark: Remark) -> Text {
+  match remark.topic {
+    :cell_count(found, expected) => "{found.with_noun("cell", "cells")} where the header has {expected}, so the entry wasn't checked"
+    :dates(entry, finding) => describe_finding(entry, finding)
+  }
+}
+
+fn describe_finding(entry: Entry, finding: Finding) -> Text {
+  match finding {
+    :blank(event) => "{event.name} is blank, so the dates weren't compared"
+    :refused(event, problem) => "{quote(entry, event)}: {problem.reason()}"
+    :interval_needs_leeway(event) =>
+      "give --leeway to decide whether {quote(entry, event)} ends before it starts"
+    :order_needs_leeway =>
+      "give --leeway to decide the order of {quote(entry, :death)} and {quote(entry, :burial)}"
+    :burial_before_death => "{quote(entry, :burial)} is before {quote(entry, :death)}"
+  }
+}
+
+// A cell may hold a line break or a terminal's escape code, and neither may reach the report.
+fn quote(entry: Entry, event: Event) -> Text {
+  "{event.name} \"{printf.replace_control_chars(entry.cell(event).text)}\""
+}
+
+pub fn describe_unreadable(unreadable: Unreadable) -> Text {
+  match unreadable {
+    :not_utf8(line) => "line {line}: the text isn't UTF-8"
+    :not_csv(error) => "line {error.line}: {error.kind.message()}"
+    :missing_column(event) => "the header has no column named {event.name}"
+    :repeated_column(event) => "the header has more than one column named {event.name}"
+  }
+}
