@@ -1,0 +1,30 @@
+#!/bin/sh
+# Runs a register of a million entries, and one with a huge cell, through the built program.
+set -eu
+
+# Prints the register, with each death spelled as $1. Every fourth burial is too early, and every
+# fourth is impossible.
+register() {
+  awk -v death="$1" 'BEGIN {
+    split("1850-04-02 1850-02-30 1849 1850/..", burials, " ")
+    print "id,name,death,burial"
+    for (i = 0; i < 1000000; i++) print i ",\"Bell, Ann\"," death "," burials[i % 4 + 1]
+  }'
+}
+
+register '1850-03-xx ?~' > in
+register '1850-03-XX%' > expected
+code=0
+"$PROGRAM" --leeway 3 in > out 2> err || code=$?
+test "$code" = 1
+cmp expected out
+test "$(wc -l < err)" -eq 500001
+test "$(tail -n 1 err)" = \
+  '1,000,000 entries: 250,000 burials before death, 250,000 other problems, 0 notes'
+
+awk 'BEGIN { print "death,burial"; for (i = 0; i < 1000000; i++) printf "1-"; print ",1850" }' > in
+code=0
+"$PROGRAM" in > out 2> err || code=$?
+test "$code" = 1
+cmp in out
+test "$(tail -n 1 err)" = '1 entry: 0 burials before death, 1 other problem, 0 notes'
