@@ -25,13 +25,6 @@ pub fn Day.number(self) -> DayNumber {
   @year.floor_div(years_per_cycle) * days_per_cycle + in_first_cycle.day_number()
 }
 
-pub Day is Shown {
-  fn text(self) -> Text {
-    sign = if @year < 0 { "-" } else { "" }
-    "{sign}{@year.abs().zero_pad(4)}-{@month.zero_pad(2)}-{@day.zero_pad(2)}"
-  }
-}
-
 pub spec fn is_before(a: Day, b: Day) -> Bool {
   a.year < b.year
     or (a.year == b.year and (a.month < b.month or (a.month == b.month and a.day < b.day)))

@@ -5,8 +5,3 @@ test "February follows the Gregorian leap years" {
   expect Day.last_of(each(1852, 1600, 0, -4, -400), 2).day == 29
   expect Day.last_of(each(1850, 1700, 1900, -1, -100), 2).day == 28
 }
-
-test "a day prints as EDTF writes it" {
-  expect "{Day.first_of(850, 3)}" == "0850-03-01"
-  expect "{Day.last_of(-44, 12)}" == "-0044-12-31"
-}
