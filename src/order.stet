@@ -54,7 +54,6 @@ pub proof fn no_false_alarm(a: Date, b: Date, leeway: Leeway?, a_day: Day, b_day
 
   calendar.numbers_follow_the_calendar(a.period.last, a_day)
   calendar.numbers_follow_the_calendar(b_day, b.period.first)
-  calendar.numbers_follow_the_calendar(a_day, b_day)
 }
 
 pub proof fn more_leeway_proves_less(a: Date, b: Date, less: Leeway, more: Leeway) {
