@@ -24,3 +24,18 @@
 5. Seasons, times of day and years beyond four digits are reported as unsupported, and never
    guessed at.
 6. Every entry comes back, in order. Whatever isn't a valid date comes back just as I wrote it.
+
+## Other rules that a user would notice
+- A blank date gets a note, and isn't a problem. An entry with a blank or refused date isn't
+  checked for a conflict.
+- An interval is impossible if its end definitely precedes its start, by the same rule as a
+  conflict. If that depends on a leeway that wasn't given, it's accepted with a note.
+- An interval needs a date at one end at least, so `../..` is malformed.
+- If both ends of an interval have a problem, only the first is reported.
+- An entry with more or fewer cells than the header is reported, and is neither checked nor changed.
+- A row whose cells are all blank is kept, and isn't counted as an entry.
+- The header's `death` and `burial` may be in any case, and each must appear just once.
+- Broken CSV quoting, or text that isn't UTF-8, stops the run with its line number, and no register
+  is printed.
+- A report's line number is that of the line on which the entry starts. It quotes a refused date as
+  it was written, and a valid one as it was normalized.
