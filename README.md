@@ -56,8 +56,8 @@ Proved, for every input:
 - A date such as `1850-03-XX` is read as exactly the real days that agree with its digits. It's
   refused if there are none, and never if there are some and its form is one of those above.
 - Once an entry's dates are read, it's flagged exactly when the burial's latest possible day is
-  before the death's earliest. A marked date has no such day unless leeway is given, and more
-  leeway never makes one date definitely precede another.
+  before the death's earliest. A marked date has no such day unless leeway is given. If two dates
+  could be in order under one leeway, they could under any larger one.
 
 Only tested, by examples, against a slow model, and on a million entries:
 - taking a cell apart into its dates, and passing them and the leeway to the proved code

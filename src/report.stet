@@ -3,7 +3,7 @@ import printf
 import ./entry { Entry, Event, Finding }
 import ./register { Checked, Remark, Unreadable }
 
-// Each line begins with its kind, so that the report can be searched. A note is about something
+// Each line names its kind, so that the report can be searched. A note is about something
 // that couldn't be checked, and needn't be a mistake.
 type Kind = conflict | impossible | unsupported | malformed | note
 
