@@ -22,7 +22,7 @@ The normalized register goes to standard output, and the report to standard erro
 it those dates prove no conflict, and line 7 gets only a note that asks for it.
 
 The exit code is 0 if there are no problems (notes don't count), 1 if there are some, 2 if the
-command line or the file can't be read, and 3 if the output couldn't be written.
+command line or the file can't be read, and 3 if the register or the report couldn't be written.
 
 ## The register
 

@@ -2,6 +2,7 @@
 import cli
 import io
 import system
+import unix { Stderr }
 import ./order { Leeway }
 import ./register
 import ./report
@@ -22,6 +23,13 @@ const exit_unreadable: u8 = 2
 const exit_output_lost: u8 = 3
 
 fn main() -> u8 {
+  // The exit code gives a verdict only if the register and the report were both written.
+  claim if result == exit_clean or result == exit_problems {
+    after register.check(_, _) returned _ {
+      io.with_stdout returned _ and last Stderr.write returned :done
+    }
+  }
+
   options = cli.read<Options>("burial-dates") catch e { return cli.report(e) }
   contents = read_register(options.file) catch e { return stop(exit_unreadable, "{e}") }
   checked = register.check(contents, options.leeway) catch e {
@@ -32,7 +40,11 @@ fn main() -> u8 {
     return stop(exit_output_lost, "the normalized register is incomplete: {e}")
   }
 
-  io.print_error(report.write(checked))
+  // `io.print_error` would ignore a failure. The report has no control characters to escape.
+  if Stderr.write(report.write(checked)) is :failed(_) {
+    return stop(exit_output_lost, "the report is incomplete")
+  }
+
   if report.has_problems(checked) { exit_problems } else { exit_clean }
 }
 

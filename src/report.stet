@@ -17,7 +17,7 @@ pub fn write(checked: Checked) -> Text {
     report.add("line {remark.line}: {kind_of(remark).name}: {describe(remark)}\n")
   }
 
-  report + summary(checked)
+  report + "{summary(checked)}\n"
 }
 
 fn summary(checked: Checked) -> Text {

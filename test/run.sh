@@ -30,7 +30,14 @@ expect_text err 'line 2: conflict'
 if [ -w /dev/full ]; then
   expect_exit 3 sh -c '"$PROGRAM" in > /dev/full'
   expect_text err 'the normalized register is incomplete'
+
+  # A lost report is lost output too, whether or not it had a problem to tell of.
+  expect_exit 3 sh -c '"$PROGRAM" in 2> /dev/full'
+  expect_exit 3 sh -c '"$PROGRAM" --leeway 7 in 2> /dev/full'
+  diff expected out
 fi
+
+expect_exit 3 sh -c '"$PROGRAM" in 2>&-'
 
 expect_exit 2 "$PROGRAM" missing
 expect_text err 'no such file or folder'
