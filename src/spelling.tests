@@ -13,7 +13,7 @@ test "uncertain and approximate together become %" {
 }
 
 test "digits are never padded or joined up" {
-  text = each("1850-3-4", "850", "18 50", "18?50")
+  text = each("1850-3-4", "850", "18 50", "18?50", "1850-03-1 2", "1850?-03", "?1850")
   expect normalize(text) == text
 }
 
