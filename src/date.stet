@@ -7,6 +7,11 @@ import ./problem { Problem }
 pub data Date { period: Period, is_doubtful: Bool }
 
 pub fn Date.read(text: Str) -> Date fails Problem {
+  // It's read as the date that was written, and refused only if there's none.
+  claim every date: Date {
+    date.is_written_as(text.bytes) == (succeeds and result == date)
+  }
+
   // No mark is overlooked, wherever it stands.
   claim if succeeds {
     result.is_doubtful == (text.has('?') or text.has('~') or text.has('%'))
@@ -16,4 +21,17 @@ pub fn Date.read(text: Str) -> Date fails Problem {
   unmarked = if is_doubtful { text[..text.size - 1] } else { text }
   period = Period.read(unmarked) catch problem { fail diagnosis.diagnose(unmarked, problem) }
   Date { period, is_doubtful }
+}
+
+// The text is the date's period, followed by one mark if the date is doubtful.
+pub spec fn Date.is_written_as(self, text: [u8]) -> Bool {
+  @is_doubtful == is_marked(text) and @period.is_written_as(without_mark(text))
+}
+
+pub spec fn is_marked(text: [u8]) -> Bool {
+  text.size > 0 and text[text.size - 1] is '?' | '~' | '%'
+}
+
+pub spec fn without_mark(text: [u8]) -> [u8] {
+  if is_marked(text) { text[..text.size - 1] } else { text }
 }

@@ -20,6 +20,11 @@ pub fn Period.read(text: [u8]) -> Period fails Problem {
     has_level_1_form(unsigned(text)) and agrees(text, result.first)
   }
 
+  // No other period would do for this text.
+  claim every period: Period {
+    period.is_written_as(text) == (succeeds and result == period)
+  }
+
   // A real date is never refused.
   claim if fails and has_level_1_form(unsigned(text)) {
     every day: Day { not agrees(text, day) }
@@ -83,6 +88,18 @@ fn digit(byte: u8) -> Digit {
 
 pub spec fn Period.holds(self, day: Day) -> Bool {
   not is_before(day, @first) and not is_before(@last, day)
+}
+
+// The text has a form that's supported, and the period runs from the first day that agrees with
+// its digits to the last.
+pub spec fn Period.is_written_as(self, text: [u8]) -> Bool {
+  opaque
+  has_level_1_form(unsigned(text))
+    and agrees(text, @first)
+    and agrees(text, @last)
+    and every day: Day {
+      if agrees(text, day) { @holds(day) }
+    }
 }
 
 // Write the day out in full. Does it have the text's sign, and each digit that the text gives?
