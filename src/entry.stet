@@ -20,6 +20,13 @@ pub type Finding =
   | order_needs_leeway
 
 pub fn Cell.read(written: Str, leeway: Leeway?) -> Cell {
+  spec spelled = spelling.normal_spelling(written.bytes)
+  claim every span: Span {
+    is_valid_as(written, span, leeway) == (result.reading == :valid(span))
+  }
+
+  claim (result.reading is :blank) == every c in written.bytes { c is ' ' | '\t' | '\r' | '\n' }
+  claim if result.reading is :valid(_) { result.text.bytes == spelled }
   claim if result.reading is not :valid(_) { result.text == written }
   claim spelling.is_faithful(result.text, written)
 
@@ -71,6 +78,11 @@ fn Entry.order_finding(self, leeway: Leeway?) -> Finding? {
   } else {
     none
   }
+}
+
+// The cell is a valid date or interval, and this is the span that it stands for.
+pub spec fn is_valid_as(written: Str, span: Span, leeway: Leeway?) -> Bool {
+  span.is_written_as(spelling.normal_spelling(written.bytes)) and not span.runs_backward(leeway)
 }
 
 // The burial has a latest possible day, the death has an earliest, and the first is the earlier.

@@ -10,6 +10,12 @@ pub data Span { start: Date?, end: Date? }
 // `text` is in its normal spelling. An interval that runs backward is impossible only if its doubt
 // can't account for that, which depends on the leeway.
 pub fn Span.read(text: Str, leeway: Leeway?) -> Span fails Problem {
+  // Each end is read from its own side of the slash, and a span that's in order is never refused.
+  claim every span: Span {
+    (span.is_written_as(text.bytes) and not span.runs_backward(leeway))
+      == (succeeds and result == span)
+  }
+
   claim if succeeds and result.start is some(start) and result.end is some(end) {
     not text.has('/') or not order.definitely_precedes(end, start, leeway)
   }
@@ -30,6 +36,10 @@ pub fn Span.read(text: Str, leeway: Leeway?) -> Span fails Problem {
 }
 
 fn read_end(text: Str) -> Date? {
+  claim every end: Date? {
+    is_end_written_as(end, text.bytes) == (succeeds and result == end)
+  }
+
   if text is "" | ".." { none } else { Date.read(text) }
 }
 
@@ -37,3 +47,29 @@ fn read_end(text: Str) -> Date? {
 pub fn Span.needs_leeway(self, leeway: Leeway?) -> Bool {
   @start is some(start) and @end is some(end) and order.needs_leeway(end, start, leeway)
 }
+
+pub spec fn Span.is_written_as(self, text: [u8]) -> Bool {
+  (before_slash, rest) = text.cut('/')
+  if rest is some(after_slash) {
+    is_end_written_as(@start, before_slash)
+      and is_end_written_as(@end, after_slash)
+      and (@start is not none or @end is not none)
+  } else {
+    @start is some(date) and date.is_written_as(text) and @end == @start
+  }
+}
+
+spec fn is_end_written_as(end: Date?, text: [u8]) -> Bool {
+  if end is some(date) { date.is_written_as(text) } else { text == [] or text == ['.', '.'] }
+}
+
+// This span has a latest possible day, the other has an earliest, and the first is the earlier.
+pub spec fn Span.is_before(self, other: Span, leeway: Leeway?) -> Bool {
+  @end is some(end)
+    and other.start is some(start)
+    and order.has_limits(end, leeway)
+    and order.has_limits(start, leeway)
+    and order.latest(end, leeway) < order.earliest(start, leeway)
+}
+
+pub spec fn Span.runs_backward(self, leeway: Leeway?) -> Bool { @is_before(self, leeway) }
