@@ -1,6 +1,8 @@
 // Checks one entry's two dates, each by itself and then against each other.
+import ./calendar { Day }
 import ./date { Date }
 import ./order { Leeway }
+import ./period
 import ./problem { Problem }
 import ./span { Span }
 import ./spelling
@@ -18,6 +20,57 @@ pub type Finding =
   | interval_needs_leeway(Event)
   | burial_before_death
   | order_needs_leeway
+
+// Takes the two cells as the archivist wrote them, so that the claims reach from her text to the
+// findings.
+pub fn Entry.check(death: Str, burial: Str, leeway: Leeway?) -> (Entry, List<Finding>) {
+  claim result.0.death == Cell.read(death, leeway) and result.0.burial == Cell.read(burial, leeway)
+  claim result.1 == result.0.findings(leeway)
+
+  // Two valid cells are flagged by the spec's rule, and no others are.
+  spec is_flagged = result.1.has(:burial_before_death)
+  claim is_flagged == any died: Span, buried: Span {
+    is_valid_as(death, died, leeway)
+      and is_valid_as(burial, buried, leeway)
+      and buried.is_before(died, leeway)
+  }
+
+  // If any two days that fit the written digits are in order, it isn't flagged.
+  claim every died: Day, buried: Day {
+    if fits(start_of(spelling.normal_spelling(death.bytes)), died)
+        and fits(end_of(spelling.normal_spelling(burial.bytes)), buried)
+        and not calendar.is_before(buried, died) {
+      not is_flagged
+    }
+  }
+
+  // Without leeway, a mark anywhere in either of the dates that are compared rules out a conflict.
+  claim if leeway is none and (has_mark(start_of(death.bytes)) or has_mark(end_of(burial.bytes))) {
+    not is_flagged
+  }
+
+  entry = Entry { death: Cell.read(death, leeway), burial: Cell.read(burial, leeway) }
+  findings = entry.findings(leeway)
+
+  proof if entry.death.reading is :valid(died) and entry.burial.reading is :valid(buried) {
+    prove is_valid_as(death, died, leeway) and is_valid_as(burial, buried, leeway)
+    start_is_as_written(death, died)
+    end_is_as_written(burial, buried)
+    if died.start is some(start) and buried.end is some(end) {
+      prove every death_day: Day, burial_day: Day {
+        if start.period.holds(death_day)
+            and end.period.holds(burial_day)
+            and findings.has(:burial_before_death) {
+          calendar.is_before(burial_day, death_day)
+        }
+      } by {
+        order.no_false_alarm(end, start, leeway, burial_day, death_day)
+      }
+    }
+  }
+
+  (entry, findings)
+}
 
 pub fn Cell.read(written: Str, leeway: Leeway?) -> Cell {
   spec spelled = spelling.normal_spelling(written.bytes)
@@ -46,10 +99,12 @@ pub fn Entry.cell(self, event: Event) -> read Cell {
   }
 }
 
-pub fn Entry.findings(self, leeway: Leeway?) -> List<Finding> {
+fn Entry.findings(self, leeway: Leeway?) -> List<Finding> {
   claim result.has(:burial_before_death) == is_buried_before_death(self, leeway)
-  claim if @death.reading is :refused(problem) { result.has(:refused(:death, problem)) }
-  claim if @burial.reading is :refused(problem) { result.has(:refused(:burial, problem)) }
+  claim every problem: Problem {
+    result.has(:refused(:death, problem)) == (@death.reading == :refused(problem))
+      and result.has(:refused(:burial, problem)) == (@burial.reading == :refused(problem))
+  }
 
   var findings = List<Finding>()
   if @death.finding(:death, leeway) is some(finding) { findings.push(finding) }
@@ -94,4 +149,41 @@ spec fn is_buried_before_death(entry: Entry, leeway: Leeway?) -> Bool {
     and order.has_limits(buried, leeway)
     and order.has_limits(died, leeway)
     and order.latest(buried, leeway) < order.earliest(died, leeway)
+}
+
+// A single date is both its own start and its own end.
+spec fn start_of(cell: [u8]) -> [u8] { cell.cut('/').0 }
+
+spec fn end_of(cell: [u8]) -> [u8] { cell.cut('/').1 else cell }
+
+spec fn fits(text: [u8], day: Day) -> Bool { period.agrees(date.without_mark(text), day) }
+
+spec fn has_mark(text: [u8]) -> Bool { text.has('?') or text.has('~') or text.has('%') }
+
+proof fn start_is_as_written(written: Str, span: Span) {
+  spec spelled = spelling.normal_spelling(written.bytes)
+
+  require span.is_written_as(spelled)
+
+  claim if span.start is some(start) {
+    every day: Day {
+      if fits(start_of(spelled), day) { start.period.holds(day) }
+    }
+  }
+
+  claim if span.start is some(start) and has_mark(start_of(written.bytes)) { start.is_doubtful }
+}
+
+proof fn end_is_as_written(written: Str, span: Span) {
+  spec spelled = spelling.normal_spelling(written.bytes)
+
+  require span.is_written_as(spelled)
+
+  claim if span.end is some(end) {
+    every day: Day {
+      if fits(end_of(spelled), day) { end.period.holds(day) }
+    }
+  }
+
+  claim if span.end is some(end) and has_mark(end_of(written.bytes)) { end.is_doubtful }
 }

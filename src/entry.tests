@@ -1,5 +1,5 @@
 fn check(death: Str, burial: Str, leeway: Leeway? = none) -> List<Finding> {
-  Entry { death: Cell.read(death, leeway), burial: Cell.read(burial, leeway) }.findings(leeway)
+  Entry.check(death, burial, leeway).1
 }
 
 expect Cell.read(" 1850-03-xx ?~", none).text == "1850-03-XX%"

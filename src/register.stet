@@ -1,6 +1,6 @@
 // A register is a CSV file whose header has the columns "death" and "burial", among any others.
 import csv
-import ./entry { Cell, Entry, Event, Finding }
+import ./entry { Entry, Event, Finding }
 import ./order { Leeway }
 
 pub data Checked { normalized: Text, entry_count: Int, remarks: List<Remark> }
@@ -38,12 +38,8 @@ fn check_text(text: Str, leeway: Leeway?) -> Checked {
       continue
     }
 
-    entry = Entry {
-      death: Cell.read(rows.row[death_column], leeway),
-      burial: Cell.read(rows.row[burial_column], leeway),
-    }
-
-    for finding in entry.findings(leeway) {
+    (entry, findings) = Entry.check(rows.row[death_column], rows.row[burial_column], leeway)
+    for finding in findings {
       remarks.push(Remark { line: rows.line, topic: :dates(entry, finding) })
     }
 
