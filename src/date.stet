@@ -12,6 +12,8 @@ pub fn Date.read(text: Str) -> Date fails Problem {
     date.is_written_as(text.bytes) == (succeeds and result == date)
   }
 
+  claim if fails problem { is_reason_for(problem, text.bytes) }
+
   // No mark is overlooked, wherever it stands.
   claim if succeeds {
     result.is_doubtful == (text.has('?') or text.has('~') or text.has('%'))
@@ -26,6 +28,25 @@ pub fn Date.read(text: Str) -> Date fails Problem {
 // The text is the date's period, followed by one mark if the date is doubtful.
 pub spec fn Date.is_written_as(self, text: [u8]) -> Bool {
   @is_doubtful == is_marked(text) and @period.is_written_as(without_mark(text))
+}
+
+// What the spec leaves out is called unsupported, by its name. Of the rest, just the dates that
+// aren't in the calendar are called impossible.
+pub spec fn is_reason_for(problem: Problem, text: [u8]) -> Bool {
+  opaque
+  if diagnosis.left_out_kind(without_mark(text)) is some(kind) {
+    problem == :unsupported(kind)
+  } else {
+    (problem is :impossible(_)) == period.is_impossible(without_mark(text))
+  }
+}
+
+// So it's refused, with the reason above, and never guessed at.
+pub proof fn what_is_left_out_or_impossible_is_no_date(text: [u8], date: Date) {
+  require diagnosis.left_out_kind(without_mark(text)) is not none
+    or period.is_impossible(without_mark(text))
+
+  claim not date.is_written_as(text)
 }
 
 pub spec fn is_marked(text: [u8]) -> Bool {

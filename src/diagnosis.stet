@@ -1,6 +1,7 @@
 // Works out what a refused date was meant to be. This only chooses the reason that's reported, and
 // never gets a date accepted.
-import ./problem { Problem }
+import ./period
+import ./problem { Problem, Unsupported }
 
 const digits = ascii_set("0123456789")
 const digits_or_x = ascii_set("0123456789X")
@@ -13,6 +14,17 @@ const full_widths = [4, 2, 2]
 // `text` is one date in its normal spelling, without its final mark, and `problem` is why it
 // couldn't be read.
 pub fn diagnose(text: Str, problem: Problem) -> Problem {
+  spec left_out = left_out_kind(text.bytes)
+  claim if left_out is :season { result == :unsupported(:season) }
+  claim if left_out is some(kind) and problem is :malformed(:other) { result == :unsupported(kind) }
+
+  // Only a season is excused from being impossible, and nothing becomes impossible here.
+  claim if left_out is none and period.is_impossible(text.bytes) and problem is :impossible(_) {
+    result == problem
+  }
+
+  claim if result is :impossible(_) { result == problem }
+
   date = text.trim_prefix("-")
   fields = date.split('-').list()
   if is_season(fields) { return :unsupported(:season) }
@@ -74,4 +86,22 @@ fn has_short_fields(fields: [Str]) -> Bool {
 
 fn is_number(field: Str) -> Bool {
   not field.is_empty() and field.skip(0, digits_or_x) == field.size
+}
+
+// Which of the three things that the spec leaves out is this, if any? `text` has no mark.
+pub spec fn left_out_kind(text: [u8]) -> Unsupported? {
+  date = period.unsigned(text)
+  if period.has_form(date, "9999-99".bytes) and 21 <= month_number(date) <= 41 { return :season }
+  if starts_like(date, "9999-99-99T9".bytes) { return :time_of_day }
+  if starts_like(date, "99999".bytes) or starts_like(text, "+99999".bytes) { return :long_year }
+  if starts_like(text, "Y9".bytes) or starts_like(text, "Y-9".bytes) { return :long_year }
+  none
+}
+
+spec fn month_number(date: [u8]) -> Int {
+  if date.size < 7 { 0 } else { (Int(date[5]) - Int('0')) * 10 + Int(date[6]) - Int('0') }
+}
+
+spec fn starts_like(text: [u8], form: [u8]) -> Bool {
+  text.size >= form.size and period.has_form(text[..form.size], form)
 }

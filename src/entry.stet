@@ -79,6 +79,7 @@ pub fn Cell.read(written: Str, leeway: Leeway?) -> Cell {
   }
 
   claim (result.reading is :blank) == every c in written.bytes { c is ' ' | '\t' | '\r' | '\n' }
+  claim if result.reading is :refused(problem) { span.is_reason_for(problem, spelled) }
   claim if result.reading is :valid(_) { result.text.bytes == spelled }
   claim if result.reading is not :valid(_) { result.text == written }
   claim spelling.is_faithful(result.text, written)

@@ -30,6 +30,8 @@ pub fn Period.read(text: [u8]) -> Period fails Problem {
     every day: Day { not agrees(text, day) }
   }
 
+  claim (fails :impossible(_)) == is_impossible(text)
+
   is_negative = text.first() == '-'
   match if is_negative { text[1..] } else { text } {
     [a, b, 'X', 'X'] => years(is_negative, four_digits(a, b, '0', '0'), four_digits(a, b, '9', '9'))
@@ -102,6 +104,17 @@ pub spec fn Period.is_written_as(self, text: [u8]) -> Bool {
     }
 }
 
+// It's well written, and no day of the calendar agrees with it.
+pub spec fn is_impossible(text: [u8]) -> Bool {
+  has_level_1_form(unsigned(text))
+    and not has_negative_zero(text)
+    and every day: Day { not agrees(text, day) }
+}
+
+spec fn has_negative_zero(text: [u8]) -> Bool {
+  text.size >= 5 and has_form(text[..5], "-0000".bytes)
+}
+
 // Write the day out in full. Does it have the text's sign, and each digit that the text gives?
 pub spec fn agrees(text: [u8], day: Day) -> Bool {
   date = unsigned(text)
@@ -121,18 +134,18 @@ spec fn allows(date: [u8], at: Size, value: Int) -> Bool {
   at >= date.size or date[at] == 'X' or Int(date[at]) == Int('0') + value
 }
 
-spec fn unsigned(text: [u8]) -> [u8] {
+pub spec fn unsigned(text: [u8]) -> [u8] {
   if text.size > 0 and text[0] == '-' { text[1..] } else { text }
 }
 
-spec fn has_level_1_form(date: [u8]) -> Bool {
+pub spec fn has_level_1_form(date: [u8]) -> Bool {
   ["9999", "999X", "99XX", "9999-99", "9999-XX", "9999-99-99", "9999-99-XX", "9999-XX-XX"].any(
     form => has_form(date, form.bytes)
   )
 }
 
 // In a form, 9 stands for any digit.
-spec fn has_form(date: [u8], form: [u8]) -> Bool {
+pub spec fn has_form(date: [u8], form: [u8]) -> Bool {
   date.size == form.size and every i in 0..form.size {
     if form[i] == '9' { '0' <= date[i] <= '9' } else { date[i] == form[i] }
   }

@@ -16,6 +16,7 @@ pub fn Span.read(text: Str, leeway: Leeway?) -> Span fails Problem {
       == (succeeds and result == span)
   }
 
+  claim if fails problem { is_reason_for(problem, text.bytes) }
   claim if succeeds and result.start is some(start) and result.end is some(end) {
     not text.has('/') or not order.definitely_precedes(end, start, leeway)
   }
@@ -40,6 +41,8 @@ fn read_end(text: Str) -> Date? {
     is_end_written_as(end, text.bytes) == (succeeds and result == end)
   }
 
+  claim if fails problem { date.is_reason_for(problem, text.bytes) }
+
   if text is "" | ".." { none } else { Date.read(text) }
 }
 
@@ -61,6 +64,24 @@ pub spec fn Span.is_written_as(self, text: [u8]) -> Bool {
 
 spec fn is_end_written_as(end: Date?, text: [u8]) -> Bool {
   if end is some(date) { date.is_written_as(text) } else { text == [] or text == ['.', '.'] }
+}
+
+// Why a text is refused. An interval has the problem of its first bad end, if there is one.
+pub spec fn is_reason_for(problem: Problem, text: [u8]) -> Bool {
+  (start, rest) = text.cut('/')
+  end = rest else return date.is_reason_for(problem, text)
+  if end.has('/') { return problem == :malformed(:many_slashes) }
+  if not is_end(start) { return date.is_reason_for(problem, start) }
+  if not is_end(end) { return date.is_reason_for(problem, end) }
+  if is_end_written_as(none, start) and is_end_written_as(none, end) {
+    return problem == :malformed(:no_ends)
+  }
+
+  problem == :impossible(:ends_before_start)
+}
+
+spec fn is_end(text: [u8]) -> Bool {
+  any end: Date? { is_end_written_as(end, text) }
 }
 
 // This span has a latest possible day, the other has an earliest, and the first is the earlier.
