@@ -1,53 +1,103 @@
 // Compares the program with a slow model, which is written from the spec and shares none of its
-// code. The model finds a date's possible days by trying every day of a few years.
-import time
+// code, nor its calendar. The model finds a date's possible days by writing out days and years, and
+// trying each against the date's digits.
 import ./register
+import ./report
 
-// How much of a day is written, and how much is X.
-table Form           | kept: Size | filler: Str {
-  day                | 10         | ""
-  month              | 7          | ""
-  year               | 4          | ""
-  some_day           | 8          | "XX"
-  some_month         | 5          | "xx"
-  some_month_and_day | 5          | "XX-XX"
-  decade             | 3          | "X"
+// All of an entry's dates lie around the start of one year, so that they're often close or tied.
+// 1860 begins a decade and has a leap day.
+pub type Era = around_1860 | century(Century) | year(Year)
+pub type Century = Int where -99 <= it <= 99
+pub type Year = Int where -9998 <= it <= 9999
+pub type Days = Int where 0 <= it <= 40
+
+pub fn Era.first_year(self) -> Int {
+  match self {
+    :around_1860 => 1860
+    :century(century) => century * 100
+    :year(year) => year
+  }
 }
 
-table Mark    | written: Str | normal: Str {
-  sure        | ""           | ""
-  padded      | " "          | ""
-  uncertain   | "?"          | "?"
-  approximate | " ~"         | "~"
-  both        | "~?"         | "%"
+// How many characters of a day are cut off, and what's written in their place.
+pub table Form       | cut: Size | filler: Str {
+  day                | 0         | ""
+  month              | 3         | ""
+  year               | 6         | ""
+  some_day           | 2         | "XX"
+  some_month         | 5         | "xx"
+  some_month_and_day | 5         | "XX-XX"
+  decade             | 7         | "X"
+  century            | 8         | "xX"
 }
 
-// The days lie around the start of 1860, which begins a decade and has a leap day.
-type Offset = Int where -40 <= it <= 70
-type Days = Int where 0 <= it <= 40
-data Sample { offset: Offset, form: Form, mark: Mark }
-type When = on(Sample) | between(Sample, Sample) | from(Sample) | until(Sample)
-
-fn day(year: Int, month: Int, day_of_month: Int) -> time.Date {
-  time.Date.of(year, month, day_of_month) else panic("that's a date")
+pub table Mark | indent: Str | written: Str | normal: Str {
+  sure         | ""          | ""           | ""
+  padded       | ""          | " "          | ""
+  indented     | " \t"       | "\r\n"       | ""
+  uncertain    | ""          | "?"          | "?"
+  approximate  | ""          | " ~"         | "~"
+  both         | ""          | "~?"         | "%"
+  percent      | " "         | "% ?"        | "%"
 }
 
-fn Sample.digits(self) -> Text {
-  full = "{day(1860, 1, 1).plus_days(@offset) else panic("that's a date")}"
-  full[..@form.kept] + @form.filler
+// `offset` counts days from the era's 1 January.
+pub type Offset = Int where -40 <= it <= 70
+pub data Sample { offset: Offset, form: Form, mark: Mark }
+pub type When = on(Sample) | between(Sample, Sample) | from(Sample) | until(Sample)
+
+fn month_lengths(year: Int) -> [Int; 12] {
+  is_leap = year % 4 == 0 and (year % 100 != 0 or year % 400 == 0)
+  [31, if is_leap { 29 } else { 28 }, 31, 30, 31, 30, 31, 31, 30, 31, 30, 31]
 }
+
+fn spell_year(year: Int) -> Text { "{if year < 0 { "-" } else { "" }}{year.abs().zero_pad(4)}" }
+
+fn days_of(year: Int) -> List<Text> {
+  var days = List<Text>()
+  for at, length in month_lengths(year) {
+    month = "{spell_year(year)}-{(at + 1).zero_pad(2)}"
+    for day in 1..=length { days.push("{month}-{day.zero_pad(2)}") }
+  }
+
+  days
+}
+
+// The days from the era's 1 January to the year's.
+fn days_until(year: Int, era: Era) -> Int {
+  var days = 0
+  for passed in era.first_year()..year { days += month_lengths(passed).sum() }
+  for passed in year..era.first_year() { days -= month_lengths(passed).sum() }
+  days
+}
+
+fn Sample.digits(self, era: Era) -> Text {
+  year = if @offset < 0 { era.first_year() - 1 } else { era.first_year() }
+  full = days_of(year)[@offset - days_until(year, era)]
+  full[..full.size - @form.cut] + @form.filler
+}
+
+fn Sample.written(self, era: Era) -> Text { "{@mark.indent}{@digits(era)}{@mark.written}" }
 
 // Returns the first and last possible day, or none if it could be any day.
-fn Sample.limits(self, leeway: Days?) -> (Int, Int)? {
+fn Sample.limits(self, era: Era, leeway: Days?) -> (Int, Int)? {
   slack = if @mark.normal == "" { 0 } else { try leeway }
-  pattern = @digits().upper_ascii()
-  possible = day(1849, 12, 31).through(day(1870, 1, 1)).filter(date => fits(pattern, "{date}"))
-  (possible[0].day_number() - slack, possible[possible.size - 1].day_number() + slack)
+  pattern = @digits(era).upper_ascii()
+  var years = List<Int>()
+  for year in max(era.first_year() - 101, -9999)..=min(era.first_year() + 101, 9999) {
+    if fits(pattern, spell_year(year)) { years.push(year) }
+  }
+
+  (first_year, last_year) = (years[0], years[years.size - 1])
+  first = days_of(first_year).find_where(day => fits(pattern, day)) else panic("a day fits")
+  last = days_of(last_year).find_last_where(day => fits(pattern, day)) else panic("a day fits")
+  (days_until(first_year, era) + first - slack, days_until(last_year, era) + last + slack)
 }
 
+// Compares the two as far as both go.
 fn fits(pattern: Str, date: Str) -> Bool {
-  for at, c in pattern.bytes {
-    if c != 'X' and c != date[at] { return false }
+  for at in 0..min(pattern.size, date.size) {
+    if pattern[at] != 'X' and pattern[at] != date[at] { return false }
   }
 
   true
@@ -62,44 +112,225 @@ fn When.text(self, spell: fn(Sample) -> Text) -> Text {
   }
 }
 
-fn When.written(self) -> Text { @text(date => date.digits() + date.mark.written) }
+fn When.written(self, era: Era) -> Text { @text(date => date.written(era)) }
 
-fn When.normal(self) -> Text {
-  @text(date => date.digits().upper_ascii() + date.mark.normal)
+fn When.normal(self, era: Era) -> Text {
+  @text(date => date.digits(era).upper_ascii() + date.mark.normal)
 }
 
-fn When.earliest(self, leeway: Days?) -> Int? {
+fn When.earliest(self, era: Era, leeway: Days?) -> Int? {
   match self {
-    :on(start) | :between(start, _) | :from(start) => (try start.limits(leeway)).0
+    :on(start) | :between(start, _) | :from(start) => (try start.limits(era, leeway)).0
     :until(_) => none
   }
 }
 
-fn When.latest(self, leeway: Days?) -> Int? {
+fn When.latest(self, era: Era, leeway: Days?) -> Int? {
   match self {
-    :on(end) | :between(_, end) | :until(end) => (try end.limits(leeway)).1
+    :on(end) | :between(_, end) | :until(end) => (try end.limits(era, leeway)).1
     :from(_) => none
   }
 }
 
-fn is_before(a: When, b: When, leeway: Days?) -> Bool {
-  a.latest(leeway) is some(latest) and b.earliest(leeway) is some(earliest) and latest < earliest
+fn is_before(a: When, b: When, era: Era, leeway: Days?) -> Bool {
+  a.latest(era, leeway) is some(latest)
+    and b.earliest(era, leeway) is some(earliest)
+    and latest < earliest
 }
 
-test "a register is checked as the model says" (death: When, burial: When, leeway: Days?) {
-  is_death_real = not is_before(death, death, leeway)
-  is_burial_real = not is_before(burial, burial, leeway)
-  death_cell = if is_death_real { death.normal() } else { death.written() }
-  burial_cell = if is_burial_real { burial.normal() } else { burial.written() }
+// A date that has to be refused.
+pub type Flaw =
+  | day_zero(Month)
+  | past_month_end(Month, Excess)
+  | no_such_month(BadMonth, has_day: Bool)
+  | season(Season)
+  | time_of_day(Offset, Hour, Clock)
+  | long_year(LongYear, YearPrefix)
+  | short_day(Month)
+  | split_day(Month)
 
-  checked = register.check("death,burial\n{death.written()},{burial.written()}\n", leeway)
-  findings = checked.remarks.filter_map(remark => {
-    if remark.topic is :dates(_, finding) { finding } else { none }
-  })
+pub type Month = Int where 1 <= it <= 12
+pub type Excess = Int where 1 <= it <= 3
+pub type BadMonth = Int where 0 <= it <= 99 and (it == 0 or it > 12)
+pub type Season = Int where 21 <= it <= 41
+pub type Hour = Int where 0 <= it <= 23
+pub type LongYear = Int where it >= 10_000
 
-  expect checked.normalized == "death,burial\n{death_cell},{burial_cell}\n"
-  expect findings.has(:burial_before_death)
-    == (is_death_real and is_burial_real and is_before(burial, death, leeway))
-  expect findings.has(:refused(:death, :impossible(:ends_before_start))) == not is_death_real
-  expect findings.has(:refused(:burial, :impossible(:ends_before_start))) == not is_burial_real
+pub table Clock | before_hour: Str | after_hour: Str {
+  local         | "T"              | ":20:30"
+  utc           | "t"              | ":20:30z"
+  west          | "T"              | ":20:30-04"
+  east          | "T"              | ":20:30+04:30"
+  hour_only     | "T"              | ""
+  spreadsheet   | " "              | ":20"
+}
+
+pub table YearPrefix | written: Str {
+  edtf               | "Y"
+  edtf_negative      | "y-"
+  bare               | ""
+  negative           | "-"
+  iso                | "+"
+}
+
+// What the report says of a refused date.
+data Refusal { kind: Str, reason: Text }
+
+const month_names: List<Text> = [
+  "January", "February", "March", "April", "May", "June", "July", "August", "September", "October",
+  "November", "December",
+]
+
+// Returns the date's text, and why it's refused.
+fn Flaw.describe(self, era: Era) -> (Text, Refusal) {
+  year = era.first_year()
+  yyyy = spell_year(year)
+  (text, kind, reason): (Text, Str, Text) = match self {
+    :day_zero(month) => ("{yyyy}-{month.zero_pad(2)}-00", "impossible", "there is no day 00")
+    :past_month_end(month, excess) => {
+      length = month_lengths(year)[month - 1]
+      why: Text = if length + excess == 29 and year % 100 == 0 {
+        "{year} is not a leap year in the Gregorian calendar, which EDTF uses"
+      } else {
+        "{month_names[month - 1]} {year} has {length} days"
+      }
+
+      ("{yyyy}-{month.zero_pad(2)}-{length + excess}", "impossible", why)
+    }
+    :no_such_month(month, has_day) => {
+      // Without a day, these numbers are seasons.
+      day = if has_day or 21 <= month <= 41 { "-01" } else { "" }
+      ("{yyyy}-{month.zero_pad(2)}{day}", "impossible", "there is no month {month.zero_pad(2)}")
+    }
+    :season(season) => ("{yyyy}-{season}", "unsupported", "seasons aren't supported")
+    :time_of_day(offset, hour, clock) => {
+      day = Sample { offset, form: :day, mark: :sure }.digits(era)
+      time = "{clock.before_hour}{hour.zero_pad(2)}{clock.after_hour}"
+      (day + time, "unsupported", "times of day aren't supported")
+    }
+    :long_year(long, prefix) =>
+      ("{prefix.written}{long}", "unsupported", "years beyond four digits aren't supported")
+    :short_day(month) => (
+      "{yyyy}-{month.zero_pad(2)}-1",
+      "malformed",
+      "a year needs four digits, and a month or day needs two",
+    )
+    :split_day(month) => (
+      "{yyyy}-{month.zero_pad(2)}-1 2",
+      "malformed",
+      "expected YYYY, YYYY-MM or YYYY-MM-DD, with X for unspecified digits",
+    )
+  }
+
+  (text, Refusal { kind, reason })
+}
+
+// What's in one cell. A flawed date may be either end of an interval.
+pub type Cell = dated(When) | flawed(Flaw, Mark, Place) | blank(has_space: Bool)
+pub type Place = alone | start_of(end: Sample?) | end_of(start: Sample?)
+
+pub fn Cell.written(self, era: Era) -> Text {
+  match self {
+    :dated(when) => when.written(era)
+    :blank(has_space) => if has_space { " " } else { "" }
+    :flawed(flaw, mark, place) => {
+      date = "{mark.indent}{flaw.describe(era).0}{mark.written}"
+      match place {
+        :alone => date
+        :start_of(end) => "{date}/{end.map(sample => sample.written(era)) else ""}"
+        :end_of(start) => "{start.map(sample => sample.written(era)) else ".."}/{date}"
+      }
+    }
+  }
+}
+
+fn Cell.valid(self, era: Era, leeway: Days?) -> When? {
+  if self is :dated(when) and not is_before(when, when, era, leeway) { when } else { none }
+}
+
+// The cell as it should come back.
+pub fn Cell.normal(self, era: Era, leeway: Days?) -> Text {
+  if @valid(era, leeway) is some(when) { when.normal(era) } else { @written(era) }
+}
+
+fn Cell.quoted(self, column: Str, era: Era, leeway: Days?) -> Text {
+  shown = @normal(era, leeway).replace("\t", "\u{fffd}").replace("\r\n", "\u{fffd}\u{fffd}")
+  "{column} \"{shown}\""
+}
+
+fn Cell.remark(self, column: Str, era: Era, leeway: Days?) -> Text? {
+  quoted = @quoted(column, era, leeway)
+  match self {
+    :blank(_) => "note: {column} is blank, so the dates weren't compared"
+    :flawed(flaw, _, _) => {
+      (_, refusal) = flaw.describe(era)
+      "{refusal.kind}: {quoted}: {refusal.reason}"
+    }
+    :dated(when) if is_before(when, when, era, leeway) =>
+      "impossible: {quoted}: the interval ends before it starts"
+    :dated(when) if leeway is none and is_before(when, when, era, 0) =>
+      "note: give --leeway to decide whether {quoted} ends before it starts"
+    :dated(_) => none
+  }
+}
+
+fn order_remark(death: Cell, burial: Cell, era: Era, leeway: Days?) -> Text? {
+  (died, buried) = (try death.valid(era, leeway), try burial.valid(era, leeway))
+  quoted_death = death.quoted("death", era, leeway)
+  quoted_burial = burial.quoted("burial", era, leeway)
+  if is_before(buried, died, era, leeway) {
+    "conflict: {quoted_burial} is before {quoted_death}"
+  } else if leeway is none and is_before(buried, died, era, 0) {
+    "note: give --leeway to decide the order of {quoted_death} and {quoted_burial}"
+  } else {
+    none
+  }
+}
+
+// The report's lines about one entry, without their line number.
+pub fn remarks(death: Cell, burial: Cell, era: Era, leeway: Days?) -> List<Text> {
+  var lines = List<Text>()
+  if death.remark("death", era, leeway) is some(line) { lines.push(line) }
+  if burial.remark("burial", era, leeway) is some(line) { lines.push(line) }
+  if order_remark(death, burial, era, leeway) is some(line) { lines.push(line) }
+  lines
+}
+
+fn expect_as_modeled(death: Cell, burial: Cell, era: Era, leeway: Days?) {
+  header = "death,burial,name\n"
+  checked =
+    register.check("{header}\"{death.written(era)}\",\"{burial.written(era)}\",Bell", leeway)
+  report_lines = report.write(checked).lines().map(line => copy line)
+
+  expect checked.normalized
+    == "{header}\"{death.normal(era, leeway)}\",\"{burial.normal(era, leeway)}\",Bell"
+  expect report_lines[..report_lines.size - 1]
+    == remarks(death, burial, era, leeway).map(remark => "line 2: {remark}")
+}
+
+test "real dates are checked as the model says" (
+  death: When,
+  burial: When,
+  era: Era,
+  leeway: Days?,
+) {
+  expect_as_modeled(:dated(death), :dated(burial), era, leeway)
+}
+
+test "a flawed date is left as written, and reported with its reason" (
+  flaw: Flaw,
+  mark: Mark,
+  place: Place,
+  other: Cell,
+  era: Era,
+  leeway: Days?,
+) {
+  expect_as_modeled(:flawed(flaw, mark, place), other, era, leeway)
+  expect_as_modeled(other, :flawed(flaw, mark, place), era, leeway)
+}
+
+test "the day after each month's last is impossible, in common, leap and century years" {
+  era = Era.year(each(1850, 1852, 1900, 2000, 0, -100, -400, 9999))
+  flaw = Flaw.past_month_end(each(1..=12), 1)
+  expect_as_modeled(:flawed(flaw, :sure, :alone), :blank(false), era, none)
 }
