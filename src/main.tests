@@ -1,5 +1,7 @@
 // These tests run the real main on a simulated machine.
 import server/scenarios { CommandResult, run_command, start_command }
+import ./model { Days, Era }
+import ./model_register { Register }
 
 const tidy = "death,burial\n1850-03-04,1850-03-07\n"
 
@@ -59,6 +61,16 @@ test "leeway decides a doubtful conflict, and a note alone isn't a failure" with
       ]),
     }
   })
+}
+
+test "every row comes back in order, and each remark has its line" (
+  register: Register,
+  era: Era,
+  leeway: Days?,
+) with scenarios {
+  (input, expected) = register.predict(era, leeway)
+  arguments = if leeway is some(days) { "--leeway {days}" } else { "" }
+  with_tool(() => { expect run_command(arguments, input: input) == expected })
 }
 
 test "a cell can't add a line to the report, or drive the terminal" with scenarios {

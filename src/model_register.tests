@@ -1,0 +1,125 @@
+// Models a whole register: the file, and all that the command should print for it. It writes the
+// CSV by hand, and leaves each entry's dates to the model in model.tests.
+import server/scenarios { CommandResult }
+import ./model { Cell, Days, Era, When }
+
+// A cell in a column that isn't a date, as it stands in the file.
+pub table Other     | written: Str {
+  name              | "Bell"
+  empty             | ""
+  padded            | "  Zoë "
+  needless_quotes   | `"Cole"`
+  comma             | `"Bell, Ann"`
+  quote             | `"""Nan"""`
+  line_break        | "\"of\nEly\""
+  blank_line_inside | "\"of\r\n\r\nEly\n\""
+  like_a_row        | "\"\n1851,1850\n\""
+  like_a_date       | "185x ?~"
+  formula           | "=A1"
+}
+
+pub table LineEnd | written: Str {
+  lf              | "\n"
+  crlf            | "\r\n"
+}
+
+// How many other columns stand before, between and after the two dates.
+pub type Few = Int where 0 <= it <= 2
+pub data Layout { before: Few, between: Few, after: Few, is_burial_first: Bool }
+
+pub data Line { row: Row, others: [Other; 6], quotes_dates: Bool, end: LineEnd }
+
+// Real dates have a case of their own, so that conflicts are common.
+pub type Row =
+  | dated(death: When, burial: When)
+  | mixed(death: Cell, burial: Cell)
+  | extra_cell(Cell)
+  | one_cell
+  | empty_line
+  | blank_cells
+
+pub data Register {
+  has_bom: Bool,
+  layout: Layout,
+  headings: [Other; 6],
+  lines: List<Line>,
+  ends_last_line: Bool,
+}
+
+fn Layout.width(self) -> Int { @before + @between + @after + 2 }
+
+fn Layout.arrange(self, death: Str, burial: Str, others: [Other]) -> Text {
+  var cells: List<Text> = others[..@width() - 2].map(other => copy other.written)
+  cells.insert(@before + @between, if @is_burial_first { death } else { burial })
+  cells.insert(@before, if @is_burial_first { burial } else { death })
+  cells.join(",")
+}
+
+fn Line.text(self, layout: Layout, spell: fn(Cell) -> Text, era: Era) -> Text {
+  match @row {
+    :dated(death, burial) => @entry_text(:dated(death), :dated(burial), layout, spell, era)
+    :mixed(death, burial) => @entry_text(death, burial, layout, spell, era)
+    :extra_cell(cell) => @entry_text(cell, cell, layout, same => same.written(era), era) + ",x"
+    :one_cell => "185x"
+    :empty_line => ""
+    :blank_cells => ` ,"",`
+  }
+}
+
+// A date that had quotes keeps them, even once it has lost the line break that needed them.
+fn Line.entry_text(
+  self,
+  death: Cell,
+  burial: Cell,
+  layout: Layout,
+  spell: fn(Cell) -> Text,
+  era: Era,
+) -> Text {
+  cells = [death, burial].map(cell => {
+    if @quotes_dates or cell.written(era).has('\n') { "\"{spell(cell)}\"" } else { spell(cell) }
+  })
+
+  layout.arrange(cells[0], cells[1], @others)
+}
+
+// The report's lines about this row, or none if it isn't an entry.
+fn Line.remarks(self, layout: Layout, era: Era, leeway: Days?) -> List<Text>? {
+  unchecked = "where the header has {layout.width()}, so the entry wasn't checked"
+  match @row {
+    :empty_line | :blank_cells => none
+    :mixed(:blank(_), :blank(_)) if @others[..layout.width() - 2].all(other => other == :empty) =>
+      none
+    :dated(death, burial) => model.remarks(:dated(death), :dated(burial), era, leeway)
+    :mixed(death, burial) => model.remarks(death, burial, era, leeway)
+    :extra_cell(_) => ["malformed: {layout.width() + 1} cells {unchecked}"]
+    :one_cell => ["malformed: 1 cell {unchecked}"]
+  }
+}
+
+// Returns the file, and what the command should make of it.
+pub fn Register.predict(self, era: Era, leeway: Days?) -> (Text, CommandResult) {
+  header =
+    "{if @has_bom { "\u{feff}" } else { "" }}{@layout.arrange("death", " Burial", @headings)}\n"
+  var input = header, stdout = header, stderr = "", entries = 0, kinds = List<Text>()
+  for at, line in @lines {
+    if line.remarks(@layout, era, leeway) is some(remarks) {
+      entries += 1
+      for remark in remarks {
+        stderr.add("line {input.count("\n") + 1}: {remark}\n")
+        kinds.push(remark.cut(':').0)
+      }
+    }
+
+    end = if at + 1 < @lines.size or @ends_last_line { line.end.written } else { "" }
+    input.add(line.text(@layout, cell => cell.written(era), era) + end)
+    stdout.add(line.text(@layout, cell => cell.normal(era, leeway), era) + end)
+  }
+
+  conflicts = kinds.count(kind => kind == "conflict")
+  problems = kinds.count(kind => kind is "impossible" | "unsupported" | "malformed")
+  stderr.add("{entries.with_noun("entry", "entries")}: ")
+  stderr.add("{conflicts.with_noun("burial before death", "burials before death")}, ")
+  stderr.add("{problems.with_noun("other problem", "other problems")}, ")
+  stderr.add("{kinds.count(kind => kind == "note").with_noun("note", "notes")}\n")
+  (input, CommandResult { exit_code: if conflicts + problems > 0 { 1 } else { 0 }, stdout, stderr })
+}
