@@ -40,6 +40,16 @@ spec fn is_day_after(today: Day, next: Day) -> Bool {
   }
 }
 
+// Every claim about real days rests on these lengths, which the code takes from `time`.
+pub proof fn months_have_their_gregorian_lengths(year: Year, month: time.Month) {
+  spec is_leap = year % 4 == 0 and (year % 100 != 0 or year % 400 == 0)
+  claim time.days_in_month(year, month) == match month {
+    2 => if is_leap { 29 } else { 28 }
+    4 | 6 | 9 | 11 => 30
+    else => 31
+  }
+}
+
 // So the difference of two numbers is a count of real days, which leeway relies on.
 pub proof fn numbers_count_days(today: Day, next: Day) {
   require is_day_after(today, next)
