@@ -53,7 +53,6 @@ pub fn Entry.check(death: Str, burial: Str, leeway: Leeway?) -> (Entry, List<Fin
   findings = entry.findings(leeway)
 
   proof if entry.death.reading is :valid(died) and entry.burial.reading is :valid(buried) {
-    prove is_valid_as(death, died, leeway) and is_valid_as(burial, buried, leeway)
     start_is_as_written(death, died)
     end_is_as_written(burial, buried)
     if died.start is some(start) and buried.end is some(end) {

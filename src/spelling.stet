@@ -12,19 +12,8 @@ pub fn normalize(text: Str) -> Text {
 
   (start, rest) = text.cut('/')
   end = rest else return normalize_date(text)
-  normal_start = normalize_date(start)
-  normal_end = normalize_date(end)
-  normal = "{normal_start}/{normal_end}"
-
-  prove text.bytes == start.bytes + ['/'] + end.bytes
-  prove normal.bytes == normal_start.bytes + ['/'] + normal_end.bytes
   proof substance_of_interval(start.bytes, end.bytes)
-  proof substance_of_interval(normal_start.bytes, normal_end.bytes)
-  prove substance(normal.bytes) == substance(text.bytes)
-  prove normal.cut('/').0 == normal_start
-  prove normal.cut('/').1 is some(after_slash) and after_slash == normal_end
-
-  normal
+  "{normalize_date(start)}/{normalize_date(end)}"
 }
 
 fn normalize_date(text: Str) -> Text {
@@ -43,7 +32,6 @@ fn normalize_date(text: Str) -> Text {
   prove text.bytes == indent + date.bytes + marks.bytes
   prove substance(indent) == []
   prove substance(marks.bytes) == []
-  prove substance(merged.bytes) == []
   prove substance(text.bytes) == substance(date.bytes)
   proof capitals_keep_substance(date.bytes, capitals.bytes)
   prove has_same_doubt(capitals.bytes, date.bytes)
