@@ -23,6 +23,7 @@ it those dates prove no conflict, and line 7 gets only a note that asks for it.
 
 The exit code is 0 if there are no problems (notes don't count), 1 if there are some, 2 if the
 command line or the file can't be read, and 3 if the register or the report couldn't be written.
+If the register's reader stops early, as `| head` does, it's 141.
 
 ## The register
 
@@ -50,18 +51,38 @@ would be flagged.
 
 ## What's proved, and what's tested
 
-Proved, for every input:
-- A normalized date has exactly the digits and Xs that were written, and each end of an interval
-  keeps its uncertainty and its approximation. A date that's refused keeps its text.
-- A date such as `1850-03-XX` is read as exactly the real days that agree with its digits. It's
-  refused if there are none, and never if there are some and its form is one of those above.
-- Once an entry's dates are read, it's flagged exactly when the burial's latest possible day is
-  before the death's earliest. A marked date has no such day unless leeway is given. If two dates
-  could be in order under one leeway, they could under any larger one.
+The proofs about dates start from the text of an entry's two cells and the leeway. They stop at the
+two cells that come back and the list of what was found. For every such input, it's proved that:
+- A valid date is normalized just as described above. It keeps exactly the digits and Xs that were
+  written, no digits are joined up, no mark is moved out of the middle of a date, and each end of an
+  interval keeps its uncertainty and its approximation. Any other cell keeps its text.
+- A date such as `1850-03-XX` is read as exactly the days of the Gregorian calendar that agree with
+  its digits, and each end of an interval is read from its own side of the slash.
+- A cell is accepted exactly when it has one of the forms above, its dates are real, and it doesn't
+  definitely end before it starts.
+- An entry is flagged exactly when both cells are accepted, and the burial's latest possible day is
+  before the death's earliest. It never is if some days that fit the written digits are in order,
+  or if no leeway is given and one of the two dates that are compared has a mark. If two dates could
+  be in order under one leeway, they could under any larger one.
+- Seasons (`1850-21` to `1850-41`), times of day (`1850-03-04T10…`) and long years (`Y170000002`,
+  or five digits or more) are refused as unsupported, each under its own name.
+- Of the rest, a date is called impossible exactly when it has one of the forms above and no day
+  agrees with it, apart from the year `-0000`. The only other thing that's called impossible is an
+  interval that runs backward. An interval with two bad ends gets the reason for the first.
 
-Only tested, by examples, against a slow model, and on a million entries:
-- taking a cell apart into its dates, and passing them and the leeway to the proved code
-- which reason a refused date is given, including that it's unsupported
-- reading and writing the CSV, and the report with its line numbers and exit codes
+It's also proved that once a register has been checked, the exit code is 0 or 1 only if writing the
+register and writing the report both succeeded.
+
+Only tested, by examples, on a million entries, and by comparing all that's printed for drawn
+registers with a slow model:
+- reading the CSV and finding its two columns, and that every row comes back in order with nothing
+  else changed
+- the report: that each finding gets its line, with the right line number and wording, such as how
+  many days the month has, and the summary and the choice of exit code
+- the notes, about blank dates and about leeway that wasn't given
+- the other reasons for a refusal, such as level 2's forms, a season in a year with X, a time after
+  a space, and what's malformed
+
+It isn't proved that the program never panics. The tests also try it on damaged input.
 
 At run time the program can only read the file that it's given, and can write no file.
