@@ -47,6 +47,21 @@ test "each kind of remark has its line, its column and its reason" with scenario
   })
 }
 
+test "a bad start doesn't hide an interval's bad end" with scenarios {
+  input = "death,burial\n1853-21/1853-02-30,1853-02-30/1853-13-01\n"
+  report = lines([
+    `line 2: unsupported: death "1853-21/1853-02-30": seasons aren't supported`,
+    `line 2: impossible: death "1853-21/1853-02-30": February 1853 has 28 days`,
+    `line 2: impossible: burial "1853-02-30/1853-13-01": February 1853 has 28 days`,
+    `line 2: impossible: burial "1853-02-30/1853-13-01": there is no month 13`,
+    `1 entry: 0 burials before death, 4 other problems, 0 notes`,
+  ])
+  with_tool(() => {
+    expect run_command("", input: input)
+      == CommandResult { exit_code: 1, stdout: input, stderr: report }
+  })
+}
+
 test "leeway decides a doubtful conflict, and a note alone isn't a failure" with scenarios {
   input = "death,burial\n1850-03-11 ?~,1850-03-01\n"
   with_tool(() => {
