@@ -1,6 +1,7 @@
 // Checks one entry's two dates, each by itself and then against each other.
 import ./calendar { Day }
 import ./date { Date }
+import ./diagnosis
 import ./order { Leeway }
 import ./period
 import ./problem { Problem }
@@ -48,6 +49,10 @@ pub fn Entry.check(death: Str, burial: Str, leeway: Leeway?) -> (Entry, List<Fin
   claim if leeway is none and (has_mark(start_of(death.bytes)) or has_mark(end_of(burial.bytes))) {
     not is_flagged
   }
+
+  // No impossible or unsupported date goes unreported, whatever else is wrong with the entry.
+  claim reports_each_date(result.1, :death, spelling.normal_spelling(death.bytes))
+  claim reports_each_date(result.1, :burial, spelling.normal_spelling(burial.bytes))
 
   entry = Entry { death: Cell.read(death, leeway), burial: Cell.read(burial, leeway) }
   findings = entry.findings(leeway)
@@ -149,6 +154,23 @@ spec fn is_buried_before_death(entry: Entry, leeway: Leeway?) -> Bool {
     and order.has_limits(buried, leeway)
     and order.has_limits(died, leeway)
     and order.latest(buried, leeway) < order.earliest(died, leeway)
+}
+
+// With more than one slash, as in 04/03/1850, there's no telling what the dates are.
+spec fn reports_each_date(findings: [Finding], event: Event, cell: [u8]) -> Bool {
+  end_of(cell).has('/')
+    or (reports(findings, event, start_of(cell)) and reports(findings, event, end_of(cell)))
+}
+
+spec fn reports(findings: [Finding], event: Event, text: [u8]) -> Bool {
+  unmarked = date.without_mark(text)
+  if diagnosis.left_out_kind(unmarked) is some(kind) {
+    findings.has(:refused(event, :unsupported(kind)))
+  } else {
+    not period.is_impossible(unmarked) or any problem: Problem {
+      problem is :impossible(_) and findings.has(:refused(event, problem))
+    }
+  }
 }
 
 // A single date is both its own start and its own end.

@@ -225,9 +225,14 @@ fn Flaw.describe(self, era: Era) -> (Text, Refusal) {
   (text, Refusal { kind, reason })
 }
 
-// What's in one cell. A flawed date may be either end of an interval.
+// What's in one cell. A flawed date may be either end of an interval, or both.
 pub type Cell = dated(When) | flawed(Flaw, Mark, Place) | blank(has_space: Bool)
-pub type Place = alone | start_of(end: Sample?) | end_of(start: Sample?)
+
+pub type Place =
+  | alone
+  | start_of(end: Sample?)
+  | end_of(start: Sample?)
+  | start_of_flawed(end: Flaw)
 
 pub fn Cell.written(self, era: Era) -> Text {
   match self {
@@ -239,6 +244,7 @@ pub fn Cell.written(self, era: Era) -> Text {
         :alone => date
         :start_of(end) => "{date}/{end.map(sample => sample.written(era)) else ""}"
         :end_of(start) => "{start.map(sample => sample.written(era)) else ".."}/{date}"
+        :start_of_flawed(end) => "{date}/{end.describe(era).0}"
       }
     }
   }
@@ -258,19 +264,28 @@ fn Cell.quoted(self, column: Str, era: Era, leeway: Days?) -> Text {
   "{column} \"{shown}\""
 }
 
-fn Cell.remark(self, column: Str, era: Era, leeway: Days?) -> Text? {
+fn Cell.remarks(self, column: Str, era: Era, leeway: Days?) -> List<Text> {
   quoted = @quoted(column, era, leeway)
   match self {
-    :blank(_) => "note: {column} is blank, so the dates weren't compared"
-    :flawed(flaw, _, _) => {
-      (_, refusal) = flaw.describe(era)
-      "{refusal.kind}: {quoted}: {refusal.reason}"
+    :blank(_) => ["note: {column} is blank, so the dates weren't compared"]
+    :flawed(flaw, _, place) => {
+      var flaws: List<Flaw> = [flaw]
+      if place is :start_of_flawed(end) { flaws.push(end) }
+      var lines = List<Text>()
+      for found in flaws {
+        (_, refusal) = found.describe(era)
+        lines.push_unique("{refusal.kind}: {quoted}: {refusal.reason}")
+      }
+
+      lines
     }
-    :dated(when) if is_before(when, when, era, leeway) =>
-      "impossible: {quoted}: the interval ends before it starts"
-    :dated(when) if leeway is none and is_before(when, when, era, 0) =>
-      "note: give --leeway to decide whether {quoted} ends before it starts"
-    :dated(_) => none
+    :dated(when) if is_before(when, when, era, leeway) => [
+      "impossible: {quoted}: the interval ends before it starts",
+    ]
+    :dated(when) if leeway is none and is_before(when, when, era, 0) => [
+      "note: give --leeway to decide whether {quoted} ends before it starts",
+    ]
+    :dated(_) => []
   }
 }
 
@@ -289,9 +304,7 @@ fn order_remark(death: Cell, burial: Cell, era: Era, leeway: Days?) -> Text? {
 
 // The report's lines about one entry, without their line number.
 pub fn remarks(death: Cell, burial: Cell, era: Era, leeway: Days?) -> List<Text> {
-  var lines = List<Text>()
-  if death.remark("death", era, leeway) is some(line) { lines.push(line) }
-  if burial.remark("burial", era, leeway) is some(line) { lines.push(line) }
+  var lines = death.remarks("death", era, leeway) + burial.remarks("burial", era, leeway)
   if order_remark(death, burial, era, leeway) is some(line) { lines.push(line) }
   lines
 }
@@ -327,6 +340,20 @@ test "a flawed date is left as written, and reported with its reason" (
 ) {
   expect_as_modeled(:flawed(flaw, mark, place), other, era, leeway)
   expect_as_modeled(other, :flawed(flaw, mark, place), era, leeway)
+}
+
+test "two flawed ends are each reported, and the same reason just once" (
+  start: Flaw,
+  end: Flaw,
+  mark: Mark,
+  era: Era,
+) {
+  expect_as_modeled(
+    :flawed(start, mark, :start_of_flawed(end)),
+    :flawed(end, mark, :start_of_flawed(end)),
+    era,
+    none,
+  )
 }
 
 test "the day after each month's last is impossible, in common, leap and century years" {
