@@ -31,7 +31,8 @@
 - An interval is impossible if its end definitely precedes its start, by the same rule as a
   conflict. If that depends on a leeway that wasn't given, it's accepted with a note.
 - An interval needs a date at one end at least, so `../..` is malformed.
-- If both ends of an interval have a problem, only the first is reported.
+- If both ends of an interval have a problem, each is reported. A reason that they share is given
+  once.
 - An entry with more or fewer cells than the header is reported, and is neither checked nor changed.
 - A row whose cells are all blank is kept, and isn't counted as an entry.
 - The header's `death` and `burial` may be in any case, and each must appear just once.

@@ -68,7 +68,9 @@ two cells that come back and the list of what was found. For every such input, i
   or five digits or more) are refused as unsupported, each under its own name.
 - Of the rest, a date is called impossible exactly when it has one of the forms above and no day
   agrees with it, apart from the year `-0000`. The only other thing that's called impossible is an
-  interval that runs backward. An interval with two bad ends gets the reason for the first.
+  interval that runs backward.
+- Each of those impossible or unsupported dates is found, whatever else is wrong with the entry or
+  with the other end of its interval. But a cell with two slashes or more is just called malformed.
 
 It's also proved that once a register has been checked, the exit code is 0 or 1 only if writing the
 register and writing the report both succeeded.

@@ -6,7 +6,7 @@ test "each mark makes a date doubtful, and leaves its days alone" {
 }
 
 test "a mark doesn't excuse an impossible date" {
-  expect Date.read(each("1850-02-30?", "1850-02-30~")) fails :impossible(:no_such_day(1850, 2, 30))
+  expect Date.read(each("1850-02-30?", "1850-02-30~")) fails :impossible(:past_month_end(1850, 2))
 }
 
 test "seasons are unsupported" {

@@ -13,7 +13,7 @@ pub type Event = death | burial
 
 // `text` is what goes in the normalized register.
 pub data Cell { text: Text, reading: Reading }
-pub type Reading = blank | refused(Problem) | valid(Span)
+pub type Reading = blank | refused(List<Problem>) | valid(Span)
 
 pub type Finding =
   | blank(Event)
@@ -57,6 +57,18 @@ pub fn Entry.check(death: Str, burial: Str, leeway: Leeway?) -> (Entry, List<Fin
   entry = Entry { death: Cell.read(death, leeway), burial: Cell.read(burial, leeway) }
   findings = entry.findings(leeway)
 
+  proof each_date_is_reported(
+    findings,
+    :death,
+    entry.death.reading,
+    spelling.normal_spelling(death.bytes),
+  )
+  proof each_date_is_reported(
+    findings,
+    :burial,
+    entry.burial.reading,
+    spelling.normal_spelling(burial.bytes),
+  )
   proof if entry.death.reading is :valid(died) and entry.burial.reading is :valid(buried) {
     start_is_as_written(death, died)
     end_is_as_written(burial, buried)
@@ -83,15 +95,15 @@ pub fn Cell.read(written: Str, leeway: Leeway?) -> Cell {
   }
 
   claim (result.reading is :blank) == every c in written.bytes { c is ' ' | '\t' | '\r' | '\n' }
-  claim if result.reading is :refused(problem) { span.is_reason_for(problem, spelled) }
+  claim if result.reading is :refused(problems) { span.are_reasons_for(problems, spelled) }
   claim if result.reading is :valid(_) { result.text.bytes == spelled }
   claim if result.reading is not :valid(_) { result.text == written }
   claim spelling.is_faithful(result.text, written)
 
   normal = spelling.normalize(written)
   if normal.is_empty() { return Cell { text: written, reading: :blank } }
-  span = Span.read(normal, leeway) catch problem {
-    return Cell { text: written, reading: :refused(problem) }
+  span = Span.read(normal, leeway) catch refusal {
+    return Cell { text: written, reading: :refused(refusal.problems) }
   }
 
   Cell { text: normal, reading: :valid(span) }
@@ -107,22 +119,20 @@ pub fn Entry.cell(self, event: Event) -> read Cell {
 fn Entry.findings(self, leeway: Leeway?) -> List<Finding> {
   claim result.has(:burial_before_death) == is_buried_before_death(self, leeway)
   claim every problem: Problem {
-    result.has(:refused(:death, problem)) == (@death.reading == :refused(problem))
-      and result.has(:refused(:burial, problem)) == (@burial.reading == :refused(problem))
+    result.has(:refused(:death, problem)) == @death.has_problem(problem)
+      and result.has(:refused(:burial, problem)) == @burial.has_problem(problem)
   }
 
-  var findings = List<Finding>()
-  if @death.finding(:death, leeway) is some(finding) { findings.push(finding) }
-  if @burial.finding(:burial, leeway) is some(finding) { findings.push(finding) }
+  var findings = @death.findings(:death, leeway) + @burial.findings(:burial, leeway)
   if @order_finding(leeway) is some(finding) { findings.push(finding) }
   findings
 }
 
-fn Cell.finding(self, event: Event, leeway: Leeway?) -> Finding? {
+fn Cell.findings(self, event: Event, leeway: Leeway?) -> List<Finding> {
   match @reading {
-    :blank => :blank(event)
-    :refused(problem) => :refused(event, problem)
-    :valid(span) => if span.needs_leeway(leeway) { :interval_needs_leeway(event) } else { none }
+    :blank => [:blank(event)]
+    :refused(problems) => problems.map(problem => Finding.refused(event, problem))
+    :valid(span) => if span.needs_leeway(leeway) { [:interval_needs_leeway(event)] } else { [] }
   }
 }
 
@@ -143,6 +153,10 @@ fn Entry.order_finding(self, leeway: Leeway?) -> Finding? {
 // The cell is a valid date or interval, and this is the span that it stands for.
 pub spec fn is_valid_as(written: Str, span: Span, leeway: Leeway?) -> Bool {
   span.is_written_as(spelling.normal_spelling(written.bytes)) and not span.runs_backward(leeway)
+}
+
+spec fn Cell.has_problem(self, problem: Problem) -> Bool {
+  @reading is :refused(problems) and problems.has(problem)
 }
 
 // The burial has a latest possible day, the death has an earliest, and the first is the earlier.
@@ -181,6 +195,34 @@ spec fn end_of(cell: [u8]) -> [u8] { cell.cut('/').1 else cell }
 spec fn fits(text: [u8], day: Day) -> Bool { period.agrees(date.without_mark(text), day) }
 
 spec fn has_mark(text: [u8]) -> Bool { text.has('?') or text.has('~') or text.has('%') }
+
+proof fn each_date_is_reported(findings: [Finding], event: Event, reading: Reading, cell: [u8]) {
+  require match reading {
+    :blank => cell == []
+    :valid(valid) => valid.is_written_as(cell)
+    :refused(problems) => span.are_reasons_for(problems, cell)
+      and every problem in problems { findings.has(:refused(event, problem)) }
+  }
+
+  claim reports_each_date(findings, event, cell)
+
+  an_end_needs_no_report(findings, event, start_of(cell))
+  an_end_needs_no_report(findings, event, end_of(cell))
+  if reading is :refused(problems) {
+    a_reason_is_a_report(findings, event, start_of(cell), problems[0])
+    a_reason_is_a_report(findings, event, end_of(cell), problems[problems.size - 1])
+  }
+}
+
+proof fn an_end_needs_no_report(findings: [Finding], event: Event, text: [u8]) {
+  claim if span.is_end(text) { reports(findings, event, text) }
+}
+
+proof fn a_reason_is_a_report(findings: [Finding], event: Event, text: [u8], problem: Problem) {
+  require findings.has(:refused(event, problem))
+
+  claim if date.is_reason_for(problem, text) { reports(findings, event, text) }
+}
 
 proof fn start_is_as_written(written: Str, span: Span) {
   spec spelled = spelling.normal_spelling(written.bytes)

@@ -60,8 +60,10 @@ fn one_month(year: Year, month: TwoDigits) -> Period {
 
 fn one_day(year: Year, month: TwoDigits, day: TwoDigits) -> Period {
   real_month = month_of_year(month)
-  if not 1 <= day <= time.days_in_month(year, real_month) {
-    fail Problem.impossible(:no_such_day(year, real_month, day))
+  if day == 0 { fail Problem.impossible(:day_zero) }
+  if day > time.days_in_month(year, real_month) {
+    if day == 29 and year % 100 == 0 { fail Problem.impossible(:julian_leap_day(year)) }
+    fail Problem.impossible(:past_month_end(year, real_month))
   }
 
   real_day = Day { year, month: real_month, day }

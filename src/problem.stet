@@ -4,10 +4,13 @@ import ./calendar { Year }
 
 pub type Problem = impossible(Impossible) | unsupported(Unsupported) | malformed(Malformed)
 
-// It's well written, but there's no such date.
+// It's well written, but there's no such date. Each case holds only what its reason says, so two
+// that read the same are equal.
 pub type Impossible =
   | no_such_month(Int)
-  | no_such_day(year: Year, month: time.Month, day: Int)
+  | day_zero
+  | past_month_end(year: Year, month: time.Month)
+  | julian_leap_day(Year)
   | ends_before_start
 
 // It's EDTF, but not a part that this program covers.
@@ -42,11 +45,10 @@ pub fn Problem.reason(self) -> Text {
 fn Impossible.reason(self) -> Text {
   match self {
     :no_such_month(month) => "there is no month {month.zero_pad(2)}"
-    :no_such_day(_, _, 0) => "there is no day 00"
+    :day_zero => "there is no day 00"
     // A register kept by the Julian calendar really has these days, so say why they're refused.
-    :no_such_day(year, 2, 29) if year % 100 == 0 =>
-      "{year} is not a leap year in the Gregorian calendar, which EDTF uses"
-    :no_such_day(year, month, _) =>
+    :julian_leap_day(year) => "{year} is not a leap year in the Gregorian calendar, which EDTF uses"
+    :past_month_end(year, month) =>
       "{time.month_names[month - 1]} {year} has {time.days_in_month(year, month)} days"
     :ends_before_start => "the interval ends before it starts"
   }

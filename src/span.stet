@@ -7,31 +7,49 @@ import ./problem { Problem }
 // neither sets a limit.
 pub data Span { start: Date?, end: Date? }
 
+// Each end of an interval may have a problem of its own. One that they share is listed once.
+pub data Refusal { problems: List<Problem> }
+
+fn Refusal.of(problem: Problem) -> Refusal { Refusal { problems: [problem] } }
+
 // `text` is in its normal spelling. An interval that runs backward is impossible only if its doubt
 // can't account for that, which depends on the leeway.
-pub fn Span.read(text: Str, leeway: Leeway?) -> Span fails Problem {
+pub fn Span.read(text: Str, leeway: Leeway?) -> Span fails Refusal {
   // Each end is read from its own side of the slash, and a span that's in order is never refused.
   claim every span: Span {
     (span.is_written_as(text.bytes) and not span.runs_backward(leeway))
       == (succeeds and result == span)
   }
 
-  claim if fails problem { is_reason_for(problem, text.bytes) }
+  claim if fails refusal { are_reasons_for(refusal.problems, text.bytes) }
   claim if succeeds and result.start is some(start) and result.end is some(end) {
     not text.has('/') or not order.definitely_precedes(end, start, leeway)
   }
 
   (before_slash, some(after_slash)) = text.cut('/') else {
-    date = Date.read(text)
+    date = Date.read(text) catch problem { fail Refusal.of(problem) }
     return Span { start: date, end: date }
   }
 
-  if after_slash.has('/') { fail Problem.malformed(:many_slashes) }
-  span = Span { start: read_end(before_slash), end: read_end(after_slash) }
+  if after_slash.has('/') { fail Refusal.of(:malformed(:many_slashes)) }
+
+  var problems = List<Problem>()
+  span = Span {
+    start: read_end(before_slash) catch problem {
+      problems.push(problem)
+      none
+    },
+    end: read_end(after_slash) catch problem {
+      problems.push_unique(problem)
+      none
+    },
+  }
+
+  if not problems.is_empty() { fail Refusal { problems } }
   match (span.start, span.end) {
-    (none, none) => fail Problem.malformed(:no_ends)
+    (none, none) => fail Refusal.of(:malformed(:no_ends))
     (some(start), some(end)) if order.definitely_precedes(end, start, leeway) =>
-      fail Problem.impossible(:ends_before_start)
+      fail Refusal.of(:impossible(:ends_before_start))
     else => span
   }
 }
@@ -66,9 +84,19 @@ spec fn is_end_written_as(end: Date?, text: [u8]) -> Bool {
   if end is some(date) { date.is_written_as(text) } else { text == [] or text == ['.', '.'] }
 }
 
-// Why a text is refused. An interval has the problem of its first bad end, if there is one.
-pub spec fn is_reason_for(problem: Problem, text: [u8]) -> Bool {
+// Why a text is refused. An interval has the problem of each of its bad ends, if it has any.
+pub spec fn are_reasons_for(problems: [Problem], text: [u8]) -> Bool {
   (start, rest) = text.cut('/')
+  if rest is some(end) and not end.has('/') and not is_end(start) and not is_end(end) {
+    return match problems {
+      [both] => date.is_reason_for(both, start) and date.is_reason_for(both, end)
+      [first, second] =>
+        first != second and date.is_reason_for(first, start) and date.is_reason_for(second, end)
+      else => false
+    }
+  }
+
+  [problem] = problems else return false
   end = rest else return date.is_reason_for(problem, text)
   if end.has('/') { return problem == :malformed(:many_slashes) }
   if not is_end(start) { return date.is_reason_for(problem, start) }
@@ -80,7 +108,7 @@ pub spec fn is_reason_for(problem: Problem, text: [u8]) -> Bool {
   problem == :impossible(:ends_before_start)
 }
 
-spec fn is_end(text: [u8]) -> Bool {
+pub spec fn is_end(text: [u8]) -> Bool {
   any end: Date? { is_end_written_as(end, text) }
 }
 

@@ -1,5 +1,10 @@
 fn read(text: Str) -> Span { Span.read(text, none) }
 
+fn problems(text: Str, leeway: Leeway? = none) -> List<Problem> {
+  _ = Span.read(text, leeway) catch refusal { return refusal.problems }
+  []
+}
+
 expect read("1850-03?") == Span { start: Date.read("1850-03?"), end: Date.read("1850-03?") }
 
 test "each end has its own precision and its own doubt" {
@@ -20,8 +25,9 @@ test "the ends may overlap" {
 }
 
 test "an interval that definitely runs backward is impossible" {
-  expect read(each("1850-03-05/1850-03-04", "1851/1850-12")) fails :impossible(:ends_before_start)
-  expect Span.read("1850-03-10~/1850-03-04", 5) fails :impossible(:ends_before_start)
+  expect problems(each("1850-03-05/1850-03-04", "1851/1850-12"))
+    == [:impossible(:ends_before_start)]
+  expect problems("1850-03-10~/1850-03-04", 5) == [:impossible(:ends_before_start)]
 }
 
 test "doubt may account for an interval that runs backward" {
@@ -30,11 +36,17 @@ test "doubt may account for an interval that runs backward" {
 }
 
 test "a problem at either end is the interval's" {
-  expect read(each("1850-13/1851", "1849/1850-13")) fails :impossible(:no_such_month(13))
-  expect read(each("1850-21/..", "/1850-21")) fails :unsupported(:season)
-  expect read("1700/01") fails :malformed(:too_few_digits)
+  expect problems(each("1850-13/1851", "1849/1850-13")) == [:impossible(:no_such_month(13))]
+  expect problems(each("1850-21/..", "/1850-21")) == [:unsupported(:season)]
+  expect problems("1700/01") == [:malformed(:too_few_digits)]
 }
 
-expect read(each("/", "../..", "/..", "../")) fails :malformed(:no_ends)
-expect read(each("04/03/1850", "1850//", "1850/1851/1852")) fails :malformed(:many_slashes)
-expect read(each("..", "1850/...", "1850/..?", "1850/?")) fails :malformed(:other)
+test "a reason that both ends share is given once" {
+  expect problems("1860-01-00/1860-02-00") == [:impossible(:day_zero)]
+  expect problems("1850-02-30/1850-02-31") == [:impossible(:past_month_end(1850, 2))]
+  expect problems("1850-21/1850-22") == [:unsupported(:season)]
+}
+
+expect problems(each("/", "../..", "/..", "../")) == [:malformed(:no_ends)]
+expect problems(each("04/03/1850", "1850//", "1850/1851/1852")) == [:malformed(:many_slashes)]
+expect problems(each("..", "1850/...", "1850/..?", "1850/?")) == [:malformed(:other)]
