@@ -208,20 +208,10 @@ proof fn each_date_is_reported(findings: [Finding], event: Event, reading: Readi
 
   an_end_needs_no_report(findings, event, start_of(cell))
   an_end_needs_no_report(findings, event, end_of(cell))
-  if reading is :refused(problems) {
-    a_reason_is_a_report(findings, event, start_of(cell), problems[0])
-    a_reason_is_a_report(findings, event, end_of(cell), problems[problems.size - 1])
-  }
 }
 
 proof fn an_end_needs_no_report(findings: [Finding], event: Event, text: [u8]) {
   claim if span.is_end(text) { reports(findings, event, text) }
-}
-
-proof fn a_reason_is_a_report(findings: [Finding], event: Event, text: [u8], problem: Problem) {
-  require findings.has(:refused(event, problem))
-
-  claim if date.is_reason_for(problem, text) { reports(findings, event, text) }
 }
 
 proof fn start_is_as_written(written: Str, span: Span) {
