@@ -24,6 +24,13 @@ test "empty rows aren't entries" {
   expect check("death,burial", none).entry_count == 0
 }
 
+test "blank rows above the header are kept, as a spreadsheet writes them" {
+  checked = check(",,\nname,death,burial\nBell,185x,1849\n", none)
+  expect checked.normalized == ",,\nname,death,burial\nBell,185X,1849\n"
+  expect checked.entry_count == 1
+  expect checked.remarks is [Remark { line: 3, topic: :dates(_, :burial_before_death) }]
+}
+
 test "a row with too many or too few cells is left alone, and the rest are checked" {
   checked = check("name,death,burial\nBell, Ann,185x,1849\n185x\nCole,185x,1860\n", none)
   expect checked.normalized == "name,death,burial\nBell, Ann,185x,1849\n185x\nCole,185X,1860\n"
