@@ -27,6 +27,15 @@ pub table LineEnd | written: Str {
 pub type Few = Int where 0 <= it <= 2
 pub data Layout { before: Few, between: Few, after: Few, is_burial_first: Bool }
 
+// A row that isn't an entry, and that may stand above the header too.
+pub table BlankRow | written: Str {
+  empty_line       | ""
+  spaces           | " \t"
+  commas           | ",,"
+  blank_cells      | ` ,"",`
+  line_break       | "\"\n\","
+}
+
 pub data Line { row: Row, others: [Other; 6], quotes_dates: Bool, end: LineEnd }
 
 // Real dates have a case of their own, so that conflicts are common.
@@ -35,11 +44,11 @@ pub type Row =
   | mixed(death: Cell, burial: Cell)
   | extra_cell(Cell)
   | one_cell
-  | empty_line
-  | blank_cells
+  | blank(BlankRow)
 
 pub data Register {
   has_bom: Bool,
+  above_header: List<(BlankRow, LineEnd)>,
   layout: Layout,
   headings: [Other; 6],
   lines: List<Line>,
@@ -61,8 +70,7 @@ fn Line.text(self, layout: Layout, spell: fn(Cell) -> Text, era: Era) -> Text {
     :mixed(death, burial) => @entry_text(death, burial, layout, spell, era)
     :extra_cell(cell) => @entry_text(cell, cell, layout, same => same.written(era), era) + ",x"
     :one_cell => "185x"
-    :empty_line => ""
-    :blank_cells => ` ,"",`
+    :blank(row) => row.written
   }
 }
 
@@ -86,7 +94,7 @@ fn Line.entry_text(
 fn Line.remarks(self, layout: Layout, era: Era, leeway: Days?) -> List<Text>? {
   unchecked = "where the header has {layout.width()}, so the entry wasn't checked"
   match @row {
-    :empty_line | :blank_cells => none
+    :blank(_) => none
     :mixed(:blank(_), :blank(_)) if @others[..layout.width() - 2].all(other => other == :empty) =>
       none
     :dated(death, burial) => model.remarks(:dated(death), :dated(burial), era, leeway)
@@ -98,8 +106,10 @@ fn Line.remarks(self, layout: Layout, era: Era, leeway: Days?) -> List<Text>? {
 
 // Returns the file, and what the command should make of it.
 pub fn Register.predict(self, era: Era, leeway: Days?) -> (Text, CommandResult) {
-  header =
-    "{if @has_bom { "\u{feff}" } else { "" }}{@layout.arrange("death", " Burial", @headings)}\n"
+  var header: Text = if @has_bom { "\u{feff}" } else { "" }
+  for (row, end) in @above_header { header.add(row.written + end.written) }
+  header.add("{@layout.arrange("death", " Burial", @headings)}\n")
+
   var input = header, stdout = header, stderr = "", entries = 0, kinds = List<Text>()
   for at, line in @lines {
     if line.remarks(@layout, era, leeway) is some(remarks) {
