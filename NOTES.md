@@ -34,7 +34,7 @@
 - If both ends of an interval have a problem, each is reported. A reason that they share is given
   once.
 - An entry with more or fewer cells than the header is reported, and is neither checked nor changed.
-- A row whose cells are all blank is kept, and isn't counted as an entry.
+- A row whose cells are all blank is kept, and is neither the header nor an entry.
 - The header's `death` and `burial` may be in any case, and each must appear just once.
 - Broken CSV quoting, or text that isn't UTF-8, stops the run with its line number, and no register
   is printed.

@@ -23,13 +23,12 @@ pub fn check(contents: [u8], leeway: Leeway?) -> Checked fails Unreadable {
 
 fn check_text(text: Str, leeway: Leeway?) -> Checked {
   var rows = csv.reader(text, ',')
-  header: List<Text> = if rows.next() { copy rows.row } else { [] }
+  header: List<Text> = if next_filled_row(edit rows) { copy rows.row } else { [] }
   death_column = find_column(header, :death)
   burial_column = find_column(header, :burial)
 
   var entry_count = 0, remarks = List<Remark>(), changes = List<csv.Change>()
-  while rows.next() {
-    if rows.row.all(cell => cell.is_blank()) { continue }
+  while next_filled_row(edit rows) {
     entry_count += 1
 
     // A stray or missing comma shifts the columns, so there's no telling which cells are the dates.
@@ -58,6 +57,15 @@ fn check_text(text: Str, leeway: Leeway?) -> Checked {
   }
 
   Checked { normalized, entry_count, remarks }
+}
+
+// A row whose cells are all blank is neither the header nor an entry.
+fn next_filled_row(edit rows: csv.Reader) -> Bool {
+  while rows.next() {
+    if not rows.row.all(cell => cell.is_blank()) { return true }
+  }
+
+  false
 }
 
 fn find_column(header: [Text], event: Event) -> Size {
