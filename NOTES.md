@@ -1,6 +1,16 @@
 # Notes
 
 ## Open questions about the spec
+- **Should a cell be allowed to span lines?** It is, as in any CSV. But then a bare `"` typed as a
+  ditto mark, in the same column of two rows, makes one cell of all that's between them. The two
+  rows are read as one entry with no warning, so a conflict in the first can be missed. Refusing or
+  noting such cells would catch that, at a cost to registers with remarks of several lines.
+- **Are any registers Julian or Old Style?** Dates are taken to be Gregorian, as EDTF says. So
+  `1700-02-29` is impossible, a death on `1749-12-28` with a burial on `1749-01-02` is a conflict,
+  and the dual year `1699/1700` is an interval of two years. An option could name the calendar.
+- **Should an unsupported date be checked as far as it can be?** It isn't. `185X-13` and
+  `1850-02-30T10:00` are reported as unsupported and not as impossible, and a death on `1850-03-1X`
+  with a burial in `1840` isn't called a conflict.
 - **Should X be allowed for any digit?** The spec speaks of a digit that can't be read, but asks
   for levels 0 and 1, where X stands only for the last one or two digits of a lone year, or for a
   whole month or day. So `1850-03-1X` and `185X-03` (level 2) are reported as unsupported, and left
@@ -20,7 +30,8 @@
    death. If the two could be in order, or on the same day, it's never flagged.
 2. An uncertain or approximate date proves nothing unless I've said how much leeway it gets.
 3. Normalizing never drops a mark of doubt, and never invents, loses or changes a digit or an X.
-4. An impossible date is reported with its location and the reason, and a real one never is.
+4. An impossible date in a supported form is reported with its location and the reason, whatever
+   else is wrong with the entry's dates. A real one is never called impossible.
 5. Seasons, times of day and years beyond four digits are reported as unsupported, and never
    guessed at.
 6. Every entry comes back, in order. Whatever isn't a valid date comes back just as I wrote it.

@@ -23,13 +23,14 @@ it those dates prove no conflict, and line 7 gets only a note that asks for it.
 
 The exit code is 0 if there are no problems (notes don't count), 1 if there are some, 2 if the
 command line or the file can't be read, and 3 if the register or the report couldn't be written.
-If the register's reader stops early, as `| head` does, it's 141.
+If the register's reader stops early, as `| head` does, it may be 141, with no report.
 
 ## The register
 
 It's a UTF-8, comma-separated file, or standard input if none is named. Its header has the columns
 `death` and `burial`, among any others. If you edit it in a spreadsheet, format those two as text,
-or the spreadsheet may rewrite the dates.
+or the spreadsheet may rewrite the dates. If you type it by hand, don't use `"` as a ditto mark: it
+starts a quoted cell, which takes in the rows up to the next one, and those aren't checked.
 
 | Write | For |
 |-|-|
@@ -61,9 +62,10 @@ two cells that come back and the list of what was found. For every such input, i
 - A cell is accepted exactly when it has one of the forms above, its dates are real, and it doesn't
   definitely end before it starts.
 - An entry is flagged exactly when both cells are accepted, and the burial's latest possible day is
-  before the death's earliest. It never is if some days that fit the written digits are in order,
-  or if no leeway is given and one of the two dates that are compared has a mark. If two dates could
-  be in order under one leeway, they could under any larger one.
+  before the death's earliest. The two dates that are compared are the death's start and the
+  burial's end. It's never flagged if some days that fit their digits are in order, or if no leeway
+  is given and one of them has a mark. If two dates could be in order under one leeway, they could
+  under any larger one.
 - Seasons (`1850-21` to `1850-41`), times of day (`1850-03-04T10…`) and long years (`Y170000002`,
   or five digits or more) are refused as unsupported, each under its own name.
 - Of the rest, a date is called impossible exactly when it has one of the forms above and no day
@@ -79,8 +81,9 @@ Only tested, by examples, on a million entries, and by comparing all that's prin
 registers with a slow model:
 - reading the CSV and finding its two columns, and that every row comes back in order with nothing
   else changed
-- the report: that each finding gets its line, with the right line number and wording, such as how
-  many days the month has, and the summary and the choice of exit code
+- which reason an impossible date is given, such as a month that doesn't exist or a day past its end
+- the report: that each finding gets its line, with the right line number and wording, and the
+  summary and the choice of exit code
 - the notes, about blank dates and about leeway that wasn't given
 - the other reasons for a refusal, such as level 2's forms, a season in a year with X, a time after
   a space, and what's malformed
