@@ -71,7 +71,7 @@ two cells that come back and the list of what was found. For every such input, i
 - Of the rest, a date is called impossible exactly when it has one of the forms above and no day
   agrees with it, apart from the year `-0000`. The only other thing that's called impossible is an
   interval that runs backward.
-- Each of those impossible or unsupported dates is found, whatever else is wrong with the entry or
+- Each of those impossible or unsupported dates is found, whatever is wrong with the other cell or
   with the other end of its interval. But a cell with two slashes or more is just called malformed.
 
 It's also proved that once a register has been checked, the exit code is 0 or 1 only if writing the
