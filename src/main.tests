@@ -1,5 +1,5 @@
 // These tests run the real main on a simulated machine.
-import server/scenarios { CommandResult, run_command, start_command }
+import server/scenarios { CommandResult, run_command, start_command, write_file }
 import ./model { Days, Era }
 import ./model_register { Register }
 
@@ -112,6 +112,41 @@ test "what can't be read prints no register, and exits with 2" with scenarios {
         is CommandResult { exit_code: 2, stdout: "", .. }
     }
   })
+}
+
+const ditto_advice = `Write do. or """" instead`
+
+fn ditto_remark(first: Int, last: Int) -> Text {
+  "line {first}: malformed: a suspected ditto mark (\") joins lines {first} to {last} "
+    + "into one entry, so those lines weren't checked. {ditto_advice}"
+}
+
+fn ditto_refusal(first: Int, last: Int) -> CommandResult {
+  refusal(
+    "line {first}: a suspected ditto mark (\") joins lines {first} to {last} "
+      + "into the header. {ditto_advice}"
+  )
+}
+
+test "ditto marks that hide an entry are reported" with scenarios {
+  input = lines([
+    `name,abode,death,burial`,
+    `Ann,Leeds,1850-03-01,1850-03-04`,
+    `Ben,",1850-03-10,1850-03-05`,
+    `Cy,",1850-04-01,1850-04-03`,
+  ])
+  report =
+    lines([ditto_remark(3, 4), "2 entries: 0 burials before death, 1 other problem, 0 notes"])
+  with_tool(() => {
+    write_file("register.csv", input)
+    expect run_command("register.csv")
+      == CommandResult { exit_code: 1, stdout: input, stderr: report }
+  })
+}
+
+test "ditto marks that hide an entry in the header stop the run" with scenarios {
+  input = lines([`name,death,burial,"`, `Ben,1850-03-10,1850-03-05,"`, `Cy,1850,1851,age`])
+  with_tool(() => { expect run_command("", input: input) == ditto_refusal(1, 2) })
 }
 
 test "a reader that goes away ends the tool with 141" with scenarios {
