@@ -1,6 +1,7 @@
 // These tests run the real main on a simulated machine.
 import server/scenarios { CommandResult, run_command, start_command, write_file }
 import ./model { Days, Era }
+import ./model_ditto { Typed }
 import ./model_register { Register }
 
 const tidy = "death,burial\n1850-03-04,1850-03-07\n"
@@ -147,6 +148,22 @@ test "ditto marks that hide an entry are reported" with scenarios {
 test "ditto marks that hide an entry in the header stop the run" with scenarios {
   input = lines([`name,death,burial,"`, `Ben,1850-03-10,1850-03-05,"`, `Cy,1850,1851,age`])
   with_tool(() => { expect run_command("", input: input) == ditto_refusal(1, 2) })
+}
+
+test "wherever ditto marks join lines, I'm told where, and the register never passes" (typed: Typed)
+    with scenarios {
+  page = typed.page()
+  with_tool(() => {
+    ran = run_command("", input: page.text)
+    if page.joins is [(1, last), ..] {
+      expect ran == ditto_refusal(1, last)
+    } else {
+      expect ran.stderr.lines().filter(line => line.contains("ditto")).join("\n")
+        == page.joins.map(((first, last)) => ditto_remark(first, last)).join("\n")
+      expect ran.exit_code == 1 or page.joins.is_empty()
+      expect ran.stdout == page.text
+    }
+  })
 }
 
 test "a reader that goes away ends the tool with 141" with scenarios {
