@@ -2,7 +2,7 @@
 import server/scenarios { CommandResult, run_command, start_command, write_file }
 import ./model { Days, Era }
 import ./model_ditto { Typed }
-import ./model_register { Register }
+import ./model_register { Register, ditto_advice, ditto_remark }
 
 const tidy = "death,burial\n1850-03-04,1850-03-07\n"
 
@@ -115,12 +115,7 @@ test "what can't be read prints no register, and exits with 2" with scenarios {
   })
 }
 
-const ditto_advice = `Write do. or """" instead`
-
-fn ditto_remark(first: Int, last: Int) -> Text {
-  "line {first}: malformed: a suspected ditto mark (\") joins lines {first} to {last} "
-    + "into one entry, so those lines weren't checked. {ditto_advice}"
-}
+fn ditto_line(first: Int, last: Int) -> Text { "line {first}: {ditto_remark(first, last)}" }
 
 fn ditto_refusal(first: Int, last: Int) -> CommandResult {
   refusal(
@@ -136,8 +131,7 @@ test "ditto marks that hide an entry are reported" with scenarios {
     `Ben,",1850-03-10,1850-03-05`,
     `Cy,",1850-04-01,1850-04-03`,
   ])
-  report =
-    lines([ditto_remark(3, 4), "2 entries: 0 burials before death, 1 other problem, 0 notes"])
+  report = lines([ditto_line(3, 4), "2 entries: 0 burials before death, 1 other problem, 0 notes"])
   with_tool(() => {
     write_file("register.csv", input)
     expect run_command("register.csv")
@@ -159,7 +153,7 @@ test "wherever ditto marks join lines, I'm told where, and the register never pa
       expect ran == ditto_refusal(1, last)
     } else {
       expect ran.stderr.lines().filter(line => line.contains("ditto")).join("\n")
-        == page.joins.map(((first, last)) => ditto_remark(first, last)).join("\n")
+        == page.joins.map(((first, last)) => ditto_line(first, last)).join("\n")
       expect ran.exit_code == 1 or page.joins.is_empty()
       expect ran.stdout == page.text
     }

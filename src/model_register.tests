@@ -13,10 +13,23 @@ pub table Other     | written: Str {
   quote             | `"""Nan"""`
   line_break        | "\"of\nEly\""
   blank_line_inside | "\"of\r\n\r\nEly\n\""
-  like_a_row        | "\"\n1851,1850\n\""
+  like_a_row        | "\"of\n1851,1850\n\""
+  comma_first       | `" , near Ely"`
+  comma_at_break    | "\"fever,\n,and ague\""
   like_a_date       | "185x ?~"
   formula           | "=A1"
 }
+
+// A suspected ditto, as it stands in the file.
+pub table Suspect | written: Str {
+  comma           | "\",1850\nCy,\""
+  padded_comma    | "\" \t,\r\n\r\n\""
+  lf              | "\"\n1851,1850\n\""
+  padded_crlf     | "\"\t \r\n185x\""
+}
+
+// A suspect takes the place of the cell in this column, or is an extra one if there's none.
+pub type Column = Int where 0 <= it <= 8
 
 pub table LineEnd | written: Str {
   lf              | "\n"
@@ -44,6 +57,7 @@ pub type Row =
   | mixed(death: Cell, burial: Cell)
   | extra_cell(Cell)
   | one_cell
+  | suspected(Cell, Suspect, Column)
   | blank(BlankRow)
 
 pub data Register {
@@ -57,11 +71,11 @@ pub data Register {
 
 fn Layout.width(self) -> Int { @before + @between + @after + 2 }
 
-fn Layout.arrange(self, death: Str, burial: Str, others: [Other]) -> Text {
+fn Layout.arrange(self, death: Str, burial: Str, others: [Other]) -> List<Text> {
   var cells: List<Text> = others[..@width() - 2].map(other => copy other.written)
   cells.insert(@before + @between, if @is_burial_first { death } else { burial })
   cells.insert(@before, if @is_burial_first { burial } else { death })
-  cells.join(",")
+  cells
 }
 
 fn Line.text(self, layout: Layout, spell: fn(Cell) -> Text, era: Era) -> Text {
@@ -70,6 +84,17 @@ fn Line.text(self, layout: Layout, spell: fn(Cell) -> Text, era: Era) -> Text {
     :mixed(death, burial) => @entry_text(death, burial, layout, spell, era)
     :extra_cell(cell) => @entry_text(cell, cell, layout, same => same.written(era), era) + ",x"
     :one_cell => "185x"
+    :suspected(cell, suspect, column) => {
+      date = "\"{cell.written(era)}\""
+      var cells = layout.arrange(date, date, @others)
+      if column < cells.size {
+        cells[column] = suspect.written
+      } else {
+        cells.push(suspect.written)
+      }
+
+      cells.join(",")
+    }
     :blank(row) => row.written
   }
 }
@@ -87,11 +112,11 @@ fn Line.entry_text(
     if @quotes_dates or cell.written(era).has('\n') { "\"{spell(cell)}\"" } else { spell(cell) }
   })
 
-  layout.arrange(cells[0], cells[1], @others)
+  layout.arrange(cells[0], cells[1], @others).join(",")
 }
 
-// The report's lines about this row, or none if it isn't an entry.
-fn Line.remarks(self, layout: Layout, era: Era, leeway: Days?) -> List<Text>? {
+// The report's lines about this row, which starts on line `first`, or none if it isn't an entry.
+fn Line.remarks(self, first: Int, layout: Layout, era: Era, leeway: Days?) -> List<Text>? {
   unchecked = "where the header has {layout.width()}, so the entry wasn't checked"
   match @row {
     :blank(_) => none
@@ -101,21 +126,33 @@ fn Line.remarks(self, layout: Layout, era: Era, leeway: Days?) -> List<Text>? {
     :mixed(death, burial) => model.remarks(death, burial, era, leeway)
     :extra_cell(_) => ["malformed: {layout.width() + 1} cells {unchecked}"]
     :one_cell => ["malformed: 1 cell {unchecked}"]
+    :suspected(_, _, _) => {
+      last = first + @text(layout, cell => cell.written(era), era).count("\n")
+      [ditto_remark(first, last)]
+    }
   }
+}
+
+pub const ditto_advice = `Write do. or """" instead`
+
+pub fn ditto_remark(first: Int, last: Int) -> Text {
+  "malformed: a suspected ditto mark (\") joins lines {first} to {last} into one entry, "
+    + "so those lines weren't checked. {ditto_advice}"
 }
 
 // Returns the file, and what the command should make of it.
 pub fn Register.predict(self, era: Era, leeway: Days?) -> (Text, CommandResult) {
   var header: Text = if @has_bom { "\u{feff}" } else { "" }
   for (row, end) in @above_header { header.add(row.written + end.written) }
-  header.add("{@layout.arrange("death", " Burial", @headings)}\n")
+  header.add("{@layout.arrange("death", " Burial", @headings).join(",")}\n")
 
   var input = header, stdout = header, stderr = "", entries = 0, kinds = List<Text>()
   for at, line in @lines {
-    if line.remarks(@layout, era, leeway) is some(remarks) {
+    number = input.count("\n") + 1
+    if line.remarks(number, @layout, era, leeway) is some(remarks) {
       entries += 1
       for remark in remarks {
-        stderr.add("line {input.count("\n") + 1}: {remark}\n")
+        stderr.add("line {number}: {remark}\n")
         kinds.push(remark.cut(':').0)
       }
     }
