@@ -35,6 +35,13 @@
 5. Seasons, times of day and years beyond four digits are reported as unsupported, and never
    guessed at.
 6. Every entry comes back, in order. Whatever isn't a valid date comes back just as I wrote it.
+7. If bare ditto marks join lines of my register into one entry or into its header, in whichever
+   columns and however many rows apart, I'm told where, and the exit code is never 0.
+8. The ditto rule makes no difference to the output, report or exit code of a register that has no
+   suspected ditto.
+
+Rules 1, 4 and 5 are about entries whose dates can be told apart. One with a suspected ditto, or with
+more or fewer cells than the header, is reported for that alone, and is neither checked nor changed.
 
 ## Other rules that a user would notice
 - A blank date gets a note, and isn't a problem. An entry with a blank or refused date isn't
@@ -44,10 +51,12 @@
 - An interval needs a date at one end at least, so `../..` is malformed.
 - If both ends of an interval have a problem, each is reported. A reason that they share is given
   once.
-- An entry with more or fewer cells than the header is reported, and is neither checked nor changed.
-- A row whose cells are all blank is kept, and is neither the header nor an entry.
+- A row whose cells are all blank is kept, and is neither the header nor an entry, even if one of
+  them holds a line break.
+- A suspected ditto in the header is reported in place of a missing or repeated column.
 - The header's `death` and `burial` may be in any case, and each must appear just once.
 - Broken CSV quoting, or text that isn't UTF-8, stops the run with its line number, and no register
-  is printed.
+  is printed. So does an odd number of bare ditto marks, which leaves a quote open. Entries that
+  earlier marks joined are reported once that's mended.
 - A report's line number is that of the line on which the entry starts. It quotes a refused date as
   it was written, and a valid one as it was normalized.

@@ -29,8 +29,7 @@ If the register's reader stops early, as `| head` does, it may be 141, with no r
 
 It's a UTF-8, comma-separated file, or standard input if none is named. Its header has the columns
 `death` and `burial`, among any others. If you edit it in a spreadsheet, format those two as text,
-or the spreadsheet may rewrite the dates. If you type it by hand, don't use `"` as a ditto mark: it
-starts a quoted cell, which takes in the rows up to the next one, and those aren't checked.
+or the spreadsheet may rewrite the dates.
 
 | Write | For |
 |-|-|
@@ -49,6 +48,21 @@ the file, comes back as it was written.
 EDTF uses the Gregorian calendar, with years that begin on 1 January. Convert Julian and Old Style
 dates first: a death in December and a burial the next January, still under the old year's number,
 would be flagged.
+
+### Ditto marks
+
+Write a ditto as `do.` or `""""`. A bare `"` starts a quoted cell, which takes in the rows up to the
+next one. So a cell in any column is a *suspected ditto* if it holds a line break (LF or CRLF) and,
+after any spaces or tabs, begins with a comma or a line break.
+
+An entry with a suspected ditto gets one `malformed` line in the report, which gives its first and
+last lines. It counts as one entry and one other problem. None of its lines is checked, and they
+come back byte for byte. A suspected ditto in the header stops the run, with exit code 2.
+
+The rule has two limits:
+- A real remark of several lines that begins with a comma or a line break is reported too.
+- A stray quote before a word, as in `"Leeds`, can still take in the rows up to the next quote
+  unnoticed.
 
 ## What's proved, and what's tested
 
@@ -81,6 +95,8 @@ Only tested, by examples, on a million entries, and by comparing all that's prin
 registers with a slow model:
 - reading the CSV and finding its two columns, and that every row comes back in order with nothing
   else changed
+- finding suspected dittos, which is also tried on drawn registers with bare ditto marks in any
+  columns and rows
 - which reason an impossible date is given, such as a month that doesn't exist or a day past its end
 - the report: that each finding gets its line, with the right line number and wording, and the
   summary and the choice of exit code

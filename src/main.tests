@@ -139,6 +139,72 @@ test "ditto marks that hide an entry are reported" with scenarios {
   })
 }
 
+test "joined lines come back as they were, and the entries around them are checked" with scenarios {
+  before = "name,death,burial,cause\r\nAnn,1850-03-"
+  joined = ",1850-03-04,fever\r\nBen,1850-03-xx,1850-03-15,\"\r\nCy,1850-04-05,1850-04-03,\"\r\n"
+  padded = lines([
+    `name,abode,death,burial`,
+    `Ben," ,1850-03-01,1850-03-05`,
+    `Di,York,1850-02-30,1850-03-01`,
+    `Cy,",185x,1860`,
+    `Eve,Hull,1851-06,1851-05-30`,
+  ])
+  with_tool(() => {
+    expect run_command("", input: "{before}xx{joined}Di,1850?~,1851,age\r\n") == CommandResult {
+      exit_code: 1,
+      stdout: "{before}XX{joined}Di,1850%,1851,age\r\n",
+      stderr: lines([
+        ditto_line(3, 4),
+        "3 entries: 0 burials before death, 1 other problem, 0 notes",
+      ]),
+    }
+
+    expect run_command("", input: padded) == CommandResult {
+      exit_code: 1,
+      stdout: padded,
+      stderr: lines([
+        ditto_line(2, 4),
+        `line 5: conflict: burial "1851-05-30" is before death "1851-06"`,
+        `2 entries: 1 burial before death, 1 other problem, 0 notes`,
+      ]),
+    }
+  })
+}
+
+test "ditto marks in different columns are reported, and not the number of cells" with scenarios {
+  input = lines([`name,abode,death,burial`, `Ben,",1850-03-10,1850-03-15`, `Cy,Leeds,1850-04-01,"`])
+  report = lines([ditto_line(2, 3), "1 entry: 0 burials before death, 1 other problem, 0 notes"])
+  with_tool(() => {
+    expect run_command("", input: input)
+      == CommandResult { exit_code: 1, stdout: input, stderr: report }
+  })
+}
+
+test "a long remark, a leading comma and a quoted ditto are ordinary cells" with scenarios {
+  remark = "name,death,burial,cause\nAnn,1850-03-xx,1850-03-04,\"fever,\nand ague\"\n"
+  quoted = lines([
+    `name,abode,death,burial`,
+    `Ann,", near Leeds",1850-03-01,1850-03-04`,
+    `Ben,"""",185x,1860`,
+    `Cy,"""",1850-04-01,1850-04-03`,
+  ])
+  with_tool(() => {
+    for (input, entries) in [(remark, "1 entry"), (quoted, "3 entries")] {
+      expect run_command("", input: input) == CommandResult {
+        stdout: input.replace("x", "X"),
+        stderr: "{entries}: 0 burials before death, 0 other problems, 0 notes\n",
+      }
+    }
+  })
+}
+
+test "a ditto mark that's left open is broken quoting, even after a pair" with scenarios {
+  input = lines([`name,death,burial`, `",1850,1851`, `",1850,1851`, `",1850,1851`])
+  with_tool(() => {
+    expect run_command("", input: input) == refusal("line 4: a quote isn't closed")
+  })
+}
+
 test "ditto marks that hide an entry in the header stop the run" with scenarios {
   input = lines([`name,death,burial,"`, `Ben,1850-03-10,1850-03-05,"`, `Cy,1850,1851,age`])
   with_tool(() => { expect run_command("", input: input) == ditto_refusal(1, 2) })

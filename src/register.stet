@@ -7,12 +7,17 @@ pub data Checked { normalized: Text, entry_count: Int, remarks: List<Remark> }
 
 // `line` is where the entry starts, since a quoted cell may have line breaks.
 pub data Remark { line: Int, topic: Topic }
-pub type Topic = dates(Entry, Finding) | cell_count(found: Int, expected: Int)
+
+pub type Topic =
+  | dates(Entry, Finding)
+  | cell_count(found: Int, expected: Int)
+  | suspected_ditto(last_line: Int)
 
 // Why the file as a whole can't be checked.
 pub type Unreadable =
   | not_utf8(line: Int)
   | not_csv(csv.ParseError)
+  | ditto_in_header(line: Int, last_line: Int)
   | missing_column(Event)
   | repeated_column(Event)
 
@@ -24,12 +29,22 @@ pub fn check(contents: [u8], leeway: Leeway?) -> Checked fails Unreadable {
 fn check_text(text: Str, leeway: Leeway?) -> Checked {
   var rows = csv.reader(text, ',')
   header: List<Text> = if next_filled_row(edit rows) { copy rows.row } else { [] }
+  if header.any(cell => is_suspected_ditto(cell)) {
+    fail Unreadable.ditto_in_header(rows.line, last_line(rows))
+  }
+
   death_column = find_column(header, :death)
   burial_column = find_column(header, :burial)
 
   var entry_count = 0, remarks = List<Remark>(), changes = List<csv.Change>()
   while next_filled_row(edit rows) {
     entry_count += 1
+
+    // This may be several entries run together, so nothing else about it can be trusted.
+    if rows.row.any(cell => is_suspected_ditto(cell)) {
+      remarks.push(Remark { line: rows.line, topic: :suspected_ditto(last_line(rows)) })
+      continue
+    }
 
     // A stray or missing comma shifts the columns, so there's no telling which cells are the dates.
     if rows.row.size != header.size {
@@ -67,6 +82,18 @@ fn next_filled_row(edit rows: csv.Reader) -> Bool {
 
   false
 }
+
+const padding = ascii_set(" \t")
+
+// A bare " that's typed as a ditto mark opens a quoted cell, which runs on to the next one. That
+// cell begins with what followed the mark: the next comma, or the end of its line.
+fn is_suspected_ditto(cell: Str) -> Bool {
+  rest = cell.bytes[cell.bytes.skip(0, padding)..]
+  (rest.starts_with(",") or rest.starts_with("\n") or rest.starts_with("\r\n")) and rest.has('\n')
+}
+
+// The line on which the current row ends.
+fn last_line(rows: csv.Reader) -> Int { rows.line + rows.row.sum(cell => cell.count("\n")) }
 
 fn find_column(header: [Text], event: Event) -> Size {
   column =

@@ -38,6 +38,31 @@ test "a row with too many or too few cells is left alone, and the rest are check
     == [Remark { line: 2, topic: :cell_count(4, 3) }, Remark { line: 3, topic: :cell_count(1, 3) }]
 }
 
+test is_suspected_ditto {
+  ",1850\nCy,"       => true
+  " \t ,1850\r\nCy," => true
+  "\n"               => true
+  "\t\r\nCy,"        => true
+  ""                 => false
+  " , near Leeds"    => false
+  "fever,\nand ague" => false
+  ",a\rb"            => false
+  "\r,\n"            => false
+  "\u{a0},\n"        => false
+}
+
+test "a row of blank cells is just kept, even if one of them begins with a line break" {
+  blank_row = "\"\n\",\n"
+  text = "{blank_row}death,burial\n{blank_row}"
+  expect check(text, none) == Checked { normalized: text, entry_count: 0, remarks: [] }
+  expect check(blank_row, none) fails :missing_column(:death)
+}
+
+test "a suspected ditto in the header is reported before a missing or repeated column" {
+  others = each("death,burial", "death", "death,burial,death")
+  expect check("\u{feff},,\n\n\",x\n\n\",{others}\n", none) fails :ditto_in_header(3, 5)
+}
+
 test "a file that can't be read as a register is refused" {
   expect check(each("", "name,burial\n", "1850,1850\n"), none) fails :missing_column(:death)
   expect check("death,buried\n", none) fails :missing_column(:burial)

@@ -34,7 +34,7 @@ fn summary(checked: Checked) -> Text {
 
 fn kind_of(remark: Remark) -> Kind {
   match remark.topic {
-    :cell_count(_, _) => :malformed
+    :cell_count(_, _) | :suspected_ditto(_) => :malformed
     :dates(_, finding) => match finding {
       :burial_before_death => :conflict
       :refused(_, :impossible(_)) => :impossible
@@ -48,8 +48,15 @@ fn kind_of(remark: Remark) -> Kind {
 fn describe(remark: Remark) -> Text {
   match remark.topic {
     :cell_count(found, expected) => "{found.with_noun("cell", "cells")} where the header has {expected}, so the entry wasn't checked"
+    :suspected_ditto(last_line) => "{ditto_joins(remark.line, last_line)} into one entry, so those lines weren't checked. {ditto_advice}"
     :dates(entry, finding) => describe_finding(entry, finding)
   }
+}
+
+const ditto_advice = `Write do. or """" instead`
+
+fn ditto_joins(line: Int, last_line: Int) -> Text {
+  "a suspected ditto mark (\") joins lines {line} to {last_line}"
 }
 
 fn describe_finding(entry: Entry, finding: Finding) -> Text {
@@ -73,6 +80,8 @@ pub fn describe_unreadable(unreadable: Unreadable) -> Text {
   match unreadable {
     :not_utf8(line) => "line {line}: the text isn't UTF-8"
     :not_csv(error) => "line {error.line}: {error.kind.message()}"
+    :ditto_in_header(line, last_line) =>
+      "line {line}: {ditto_joins(line, last_line)} into the header. {ditto_advice}"
     :missing_column(event) => "the header has no column named {event.name}"
     :repeated_column(event) => "the header has more than one column named {event.name}"
   }

@@ -28,3 +28,15 @@ code=0
 test "$code" = 1
 cmp in out
 test "$(tail -n 1 err)" = '1 entry: 0 burials before death, 1 other problem, 0 notes'
+
+# Two ditto marks, a million lines apart.
+awk 'BEGIN {
+  print "name,death,burial"
+  for (i = 0; i < 1000000; i++) print (i % 999999 ? "Ann" : "\"") ",185x,1849"
+}' > in
+code=0
+"$PROGRAM" in > out 2> err || code=$?
+test "$code" = 1
+cmp in out
+grep -q '^line 2: malformed: .*ditto.* lines 2 to 1000001 ' err
+test "$(tail -n 1 err)" = '1 entry: 0 burials before death, 1 other problem, 0 notes'
