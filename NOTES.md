@@ -1,29 +1,7 @@
 # Notes
 
 ## Open questions about the spec
-- **Should a cell be allowed to span lines?** It is, as in any CSV. But then a bare `"` typed as a
-  ditto mark, in the same column of two rows, makes one cell of all that's between them. The two
-  rows are read as one entry with no warning, so a conflict in the first can be missed. Refusing or
-  noting such cells would catch that, at a cost to registers with remarks of several lines.
-- **Are any registers Julian or Old Style?** Dates are taken to be Gregorian, as EDTF says. So
-  `1700-02-29` is impossible, a death on `1749-12-28` with a burial on `1749-01-02` is a conflict,
-  and the dual year `1699/1700` is an interval of two years. An option could name the calendar.
-- **Should an unsupported date be checked as far as it can be?** It isn't. `185X-13` and
-  `1850-02-30T10:00` are reported as unsupported and not as impossible, and a death on `1850-03-1X`
-  with a burial in `1840` isn't called a conflict.
-- **Should X be allowed for any digit?** The spec speaks of a digit that can't be read, but asks
-  for levels 0 and 1, where X stands only for the last one or two digits of a lone year, or for a
-  whole month or day. So `1850-03-1X` and `185X-03` (level 2) are reported as unsupported, and left
-  as written.
-- **May level 1's features be combined?** The standard shows no mark on a date with X (`185X?`), and
-  puts X in an interval (`1850-03-XX/1850-04`) at level 2. Their meaning is plain, so both are
-  accepted.
-- **What is leeway measured in?** One number of days, on each side of a marked date, whatever its
-  precision and whichever its mark. `%` gets it once.
-- **Does a mark on one end of an interval loosen the other?** No. A death in `1850-03-10/1850-03-20~`
-  is on 10 March at the earliest, so it can prove a conflict with no leeway given.
-- **Is a leading zero an invented digit?** It's taken to be, since the `1` of `1850-03-1` may be what
-  is left of `12`. Such a date is reported, and not padded.
+None.
 
 ## Rules that must always hold
 1. A burial is flagged exactly when its latest possible day is before the earliest possible day of
@@ -40,10 +18,24 @@
 8. The ditto rule makes no difference to the output, report or exit code of a register that has no
    suspected ditto.
 
-Rules 1, 4 and 5 are about entries whose dates can be told apart. One with a suspected ditto, or with
-more or fewer cells than the header, is reported for that alone, and is neither checked nor changed.
+Rules 1, 4 and 5 are about entries whose dates can be told apart. One with a suspected ditto, or
+with more or fewer cells than the header, is reported for that alone, and is neither checked nor
+changed.
 
 ## Other rules that a user would notice
+- Dates are Gregorian. So `1700-02-29` is impossible, a death on `1749-12-28` with a burial on
+  `1749-01-02` is a conflict, and the dual year `1699/1700` is an interval of two years.
+- X stands only for the last one or two digits of a lone year, or for a whole month or day. So
+  `1850-03-1X` and `185X-03` are reported as unsupported, and left as written.
+- An unsupported date isn't checked any further. `185X-13` and `1850-02-30T10:00` aren't called
+  impossible, and a death on `1850-03-1X` with a burial in `1840` isn't called a conflict.
+- A date with X may have a mark (`185X?`), and may be an end of an interval (`1850-03-XX/1850-04`).
+- Leeway is one number of days, on each side of a marked date, whatever its precision and whichever
+  its mark. `%` gets it once.
+- A mark on one end of an interval doesn't loosen the other. A death in `1850-03-10/1850-03-20~` is
+  on 10 March at the earliest, so it can prove a conflict with no leeway given.
+- A missing leading zero is reported, and never added, since the `1` of `1850-03-1` may be what is
+  left of `12`.
 - A blank date gets a note, and isn't a problem. An entry with a blank or refused date isn't
   checked for a conflict.
 - An interval is impossible if its end definitely precedes its start, by the same rule as a
