@@ -68,8 +68,8 @@ The rule has two limits:
 
 The proofs about dates start from the text of an entry's two cells and the leeway. They stop at the
 two cells that come back and the list of what was found. They say nothing of an entry that isn't
-checked, because it has a suspected ditto or the wrong number of cells. For every other entry, it's
-proved that:
+checked, because it has a suspected ditto or the wrong number of cells. For any two cells and
+any leeway, it's proved that:
 - A valid date is normalized just as described above. It keeps exactly the digits and Xs that were
   written, no digits are joined up, no mark is moved out of the middle of a date, and each end of an
   interval keeps its uncertainty and its approximation. Any other cell keeps its text.
