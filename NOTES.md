@@ -17,18 +17,37 @@ None.
    columns and however many rows apart, I'm told where, and the exit code is never 0.
 8. The ditto rule makes no difference to the output, report or exit code of a register that has no
    suspected ditto.
+9. With `--any-digit`, a date with X is judged by exactly the real days that agree with its digits.
+   It's impossible only if there are none, and an entry is never flagged if some way of filling in
+   its Xs would put it in order.
+10. Every X comes back as an X, even when only one digit could stand there.
+11. `--any-digit` changes nothing for a register whose Xs all stand where they may without it.
 
-Rules 1, 4 and 5 are about entries whose dates can be told apart. One with a suspected ditto, or
+Rules 1, 4, 5 and 9 are about entries whose dates can be told apart. One with a suspected ditto, or
 with more or fewer cells than the header, is reported for that alone, and is neither checked nor
 changed.
 
 ## Other rules that a user would notice
 - Dates are Gregorian. So `1700-02-29` is impossible, a death on `1749-12-28` with a burial on
   `1749-01-02` is a conflict, and the dual year `1699/1700` is an interval of two years.
-- X stands only for the last one or two digits of a lone year, or for a whole month or day. So
-  `1850-03-1X` and `185X-03` are reported as unsupported, and left as written.
-- An unsupported date isn't checked any further. `185X-13` and `1850-02-30T10:00` aren't called
-  impossible, and a death on `1850-03-1X` with a burial in `1840` isn't called a conflict.
+- Without `--any-digit`, X stands only for the last one or two digits of a lone year, or for a whole
+  month or day. So `1850-03-1X`, `185X-03` and `1850-2X` are left as written, and reported as
+  unsupported with a reason that names the option.
+- An unsupported date isn't checked any further, so `1850-02-30T10:00` isn't called impossible.
+  Without `--any-digit`, nor is `185X-13`, and a death on `1850-03-1X` with a burial in `1840` isn't
+  called a conflict.
+- With `--any-digit`, any digit may be X. A date's earliest and latest possible days are the first
+  and last real days that agree with its digits.
+- A minus sign means the year -0001 or earlier. So `-00X0` ends in -0010, and `-0000-03-1X` is
+  malformed.
+- With `--any-digit`, a month of `2X`, `3X` or `4X` with no day after it is a season, in any year,
+  even `-0000`. Any other X in a month stands only for the months 01 to 12.
+- A date that needs `--any-digit` and has no real day is told the first of these that's true: no
+  month fits, no month that fits ever has such a day, or no leap year fits. The reason never shows a
+  digit in place of an X.
+- A date whose Xs can be filled in just one way gets a note with that reading and its mark. Only its
+  own digits count. Each such end of an interval has its own note, even if the two are the same, and
+  a refused cell has none. These notes come before the cell's other note and the entry's conflict.
 - A date with X may have a mark (`185X?`), and may be an end of an interval (`1850-03-XX/1850-04`).
 - Leeway is one number of days, on each side of a marked date, whatever its precision and whichever
   its mark. `%` gets it once.
