@@ -1,6 +1,7 @@
 // Why a date can't be used, and how to say so.
 import time
 import ./calendar { Year }
+import ./pair { Pair }
 
 pub type Problem = impossible(Impossible) | unsupported(Unsupported) | malformed(Malformed)
 
@@ -11,6 +12,9 @@ pub type Impossible =
   | day_zero
   | past_month_end(year: Year, month: time.Month)
   | julian_leap_day(Year)
+  | no_month_fits(Pair)
+  | no_day_fits(month: Pair, day: Pair)
+  | no_leap_year_fits(is_negative: Bool, century: Pair, ending: Pair)
   | ends_before_start
 
 // It's EDTF, but not a part that this program covers.
@@ -50,6 +54,12 @@ fn Impossible.reason(self) -> Text {
     :julian_leap_day(year) => "{year} is not a leap year in the Gregorian calendar, which EDTF uses"
     :past_month_end(year, month) =>
       "{time.month_names[month - 1]} {year} has {time.days_in_month(year, month)} days"
+    :no_month_fits(month) => "no month fits {month}"
+    :no_day_fits(month, day) => "no month that fits {month} ever has a day {day}"
+    :no_leap_year_fits(is_negative, century, ending) => {
+      sign = if is_negative { "-" } else { "" }
+      "29 February needs a Gregorian leap year, and none fits {sign}{century}{ending}"
+    }
     :ends_before_start => "the interval ends before it starts"
   }
 }

@@ -1,0 +1,39 @@
+// Two digits as they were written, either of which may be X.
+
+type Numeral = u8 where it is '0'..='9' | 'X'
+pub type TwoDigits = Int where 0 <= it <= 99
+
+pub data Pair { tens: Numeral, ones: Numeral }
+
+Pair is Shown {
+  fn text(self) -> Text { "{Char(@tens)}{Char(@ones)}" }
+}
+
+pub type End = first | last
+
+pub fn End.opposite(self) -> End {
+  if self is :first { :last } else { :first }
+}
+
+pub fn Pair.read(tens: u8, ones: u8) -> Pair? {
+  Pair { tens: try Numeral.of(tens), ones: try Numeral.of(ones) }
+}
+
+// The first or last wanted number of those that fit.
+pub fn Pair.find(self, end: End, is_wanted: fn(TwoDigits) -> Bool) -> TwoDigits? {
+  (lowest, highest) = (@filled_with('0'), @filled_with('9'))
+  step = if @ones == 'X' { 1 } else { 10 }
+  var number: Int = if end is :first { lowest } else { highest }
+  while lowest <= number <= highest {
+    if is_wanted(number) { return number }
+    number += if end is :first { step } else { -step }
+  }
+
+  none
+}
+
+fn Pair.filled_with(self, digit: u8) -> TwoDigits {
+  tens = if @tens == 'X' { digit } else { @tens }
+  ones = if @ones == 'X' { digit } else { @ones }
+  Int(tens - '0') * 10 + Int(ones - '0')
+}

@@ -1,0 +1,75 @@
+// A date whose Xs may stand anywhere, and the search for the first and last real days that fit it.
+import time
+import ./calendar { Day, Year }
+import ./pair { End, Pair, TwoDigits }
+import ./problem { Impossible }
+
+// The year 185X has the century 18 and the ending 5X. A month or day that's left out is XX.
+pub data Pattern { is_negative: Bool, century: Pair, ending: Pair, month: Pair, day: Pair }
+
+const leap_year = 2000
+const common_year = 2001
+
+pub fn Pattern.read(text: [u8]) -> Pattern? {
+  is_negative = text.first() == '-'
+  match if is_negative { text[1..] } else { text } {
+    [a, b, c, d] => Pattern.of(is_negative, [a, b, c, d, 'X', 'X', 'X', 'X'])
+    [a, b, c, d, '-', e, f] => Pattern.of(is_negative, [a, b, c, d, e, f, 'X', 'X'])
+    [a, b, c, d, '-', e, f, '-', g, h] => Pattern.of(is_negative, [a, b, c, d, e, f, g, h])
+    else => none
+  }
+}
+
+fn Pattern.of(is_negative: Bool, digits: [u8; 8]) -> Pattern? {
+  Pattern {
+    is_negative,
+    century: try Pair.read(digits[0], digits[1]),
+    ending: try Pair.read(digits[2], digits[3]),
+    month: try Pair.read(digits[4], digits[5]),
+    day: try Pair.read(digits[6], digits[7]),
+  }
+}
+
+// The first or last real day that fits.
+pub fn Pattern.find_day(self, end: End) -> Day? {
+  // Years differ only in 29 February, so whatever fits in one common year fits in every year.
+  needs_leap_day = @find_day_in(common_year, :first) is none
+  @find_day_in(try @find_year(end, needs_leap_day), end)
+}
+
+// Why `find_day` found nothing.
+pub fn Pattern.why_impossible(self) -> Impossible {
+  if @month.find(:first, month => 1 <= month <= 12) is none { return :no_month_fits(@month) }
+  if @find_day_in(leap_year, :first) is none { return :no_day_fits(@month, @day) }
+  :no_leap_year_fits(@is_negative, @century, @ending)
+}
+
+// Only the month and the day have to fit.
+fn Pattern.find_day_in(self, year: Year, end: End) -> Day? {
+  lowest_day = try @day.find(:first, day => day >= 1)
+  month = try @month.find(end, n => 1 <= n <= 12 and lowest_day <= time.days_in_month(year, n))
+  length = time.days_in_month(year, month)
+  Day { year, month, day: try @day.find(end, day => 1 <= day <= length) }
+}
+
+fn Pattern.find_year(self, end: End, must_leap: Bool) -> Year? {
+  // This saves trying each of the thousand years of XXX1.
+  if must_leap and @ending.find(:first, ending => ending % 4 == 0) is none { return none }
+
+  // Behind a minus sign, the highest digits are the earliest year.
+  digits_end = if @is_negative { end.opposite() } else { end }
+  century = try @century.find(digits_end, n => @find_ending(n, digits_end, must_leap) is not none)
+  @year_of(century, try @find_ending(century, digits_end, must_leap))
+}
+
+fn Pattern.find_ending(self, century: TwoDigits, end: End, must_leap: Bool) -> TwoDigits? {
+  @ending.find(end, ending => {
+    year = @year_of(century, ending)
+    (year < 0) == @is_negative and (not must_leap or time.days_in_month(year, 2) == 29)
+  })
+}
+
+fn Pattern.year_of(self, century: TwoDigits, ending: TwoDigits) -> Year {
+  digits = century * 100 + ending
+  if @is_negative { -digits } else { digits }
+}
