@@ -1,8 +1,8 @@
 # burial-dates
 
 Checks and normalizes the dates of a burial register, written in the Extended Date/Time Format
-(EDTF), levels 0 and 1. It keeps their doubt intact, and flags burials that definitely come before
-the death.
+(EDTF), levels 0 and 1, and if you ask, with level 2's X in any digit. It keeps their doubt intact,
+and flags burials that definitely come before the death.
 
 ## Running it
 
@@ -21,6 +21,8 @@ The normalized register goes to standard output, and the report to standard erro
 `--leeway DAYS` says how far off, either way, each uncertain or approximate date may be. Without
 it those dates prove no conflict, and line 7 gets only a note that asks for it.
 
+`--any-digit` lets [any digit be an X](#an-x-in-any-digit).
+
 The exit code is 0 if there are no problems (notes don't count), 1 if there are some, 2 if the
 command line or the file can't be read, and 3 if the register or the report couldn't be written.
 If the register's reader stops early, as `| head` does, it may be 141, with no report.
@@ -38,8 +40,8 @@ or the spreadsheet may rewrite the dates.
 | `1850?`, `1850~`, `1850%` | uncertain, approximate, both |
 | `1850-03/1851~`, `1850/..`, `/1850` | some time in an interval, whose ends may be open or unknown |
 
-Seasons, times of day, years beyond four digits and level 2's forms (such as `1850-03-1X`) are
-reported as unsupported.
+Seasons, times of day, years beyond four digits and level 2's forms are reported as unsupported.
+That includes an X anywhere else, as in `1850-03-1X`, unless you give `--any-digit`.
 
 Normalizing drops the spaces around a date and before its mark, writes `x` as `X`, and merges a run
 of marks, so `1850-03-xx ?~` becomes `1850-03-XX%`. A date that's refused, and everything else in
@@ -48,6 +50,24 @@ the file, comes back as it was written.
 EDTF uses the Gregorian calendar, with years that begin on 1 January. Convert Julian and Old Style
 dates first: a death in December and a burial the next January, still under the old year's number,
 would be flagged.
+
+### An X in any digit
+
+With `--any-digit`, any digits of the year, month and day may be X, as EDTF level 2 allows. Leave it
+out if your catalogue requires level 1. Such a date stands for the real days that agree with every
+digit that's written, and is checked like any other, from the first of those days to the last.
+
+| Date | Earliest day | Latest day |
+|-|-|-|
+| `1850-02-2X` | 1850-02-20 | 1850-02-28 |
+| `1850-XX-31` | 1850-01-31 | 1850-12-31 |
+| `1850-X1` | 1850-01-01 | 1850-11-30 |
+| `18XX-02-29` | 1804-02-29 | 1896-02-29 |
+| `-00X0` | -0090-01-01 | -0010-12-31 |
+
+It's impossible if no month fits (`185X-13`), if no month that fits ever has such a day
+(`1850-02-3X`), or if it could only be 29 February and no leap year fits (`18X1-02-29`). A month of
+`2X`, `3X` or `4X` with no day after it is reported as a season.
 
 ### Ditto marks
 

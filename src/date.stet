@@ -1,18 +1,18 @@
 // One EDTF date with its mark of doubt, read from its normal spelling.
 import ./diagnosis
-import ./period { Period }
+import ./period { Period, XRule }
 import ./problem { Problem }
 
 // A date is doubtful if it's marked as uncertain, approximate or both.
 pub data Date { period: Period, is_doubtful: Bool }
 
-pub fn Date.read(text: Str) -> Date fails Problem {
+pub fn Date.read(text: Str, x_rule: XRule = :level_1) -> Date fails Problem {
   // It's read as the date that was written, and refused only if there's none.
   claim every date: Date {
-    date.is_written_as(text.bytes) == (succeeds and result == date)
+    date.is_written_as(text.bytes, x_rule) == (succeeds and result == date)
   }
 
-  claim if fails problem { is_reason_for(problem, text.bytes) }
+  claim if fails problem { is_reason_for(problem, text.bytes, x_rule) }
 
   // No mark is overlooked, wherever it stands.
   claim if succeeds {
@@ -21,32 +21,35 @@ pub fn Date.read(text: Str) -> Date fails Problem {
 
   is_doubtful = text.bytes.last() is some('?' | '~' | '%')
   unmarked = if is_doubtful { text[..text.size - 1] } else { text }
-  period = Period.read(unmarked) catch problem { fail diagnosis.diagnose(unmarked, problem) }
+  period = Period.read(unmarked, x_rule) catch problem {
+    fail diagnosis.diagnose(unmarked, problem, x_rule)
+  }
+
   Date { period, is_doubtful }
 }
 
 // The text is the date's period, followed by one mark if the date is doubtful.
-pub spec fn Date.is_written_as(self, text: [u8]) -> Bool {
-  @is_doubtful == is_marked(text) and @period.is_written_as(without_mark(text))
+pub spec fn Date.is_written_as(self, text: [u8], x_rule: XRule) -> Bool {
+  @is_doubtful == is_marked(text) and @period.is_written_as(without_mark(text), x_rule)
 }
 
 // What the spec leaves out is called unsupported, by its name. Of the rest, just the dates that
 // aren't in the calendar are called impossible.
-pub spec fn is_reason_for(problem: Problem, text: [u8]) -> Bool {
+pub spec fn is_reason_for(problem: Problem, text: [u8], x_rule: XRule) -> Bool {
   opaque
-  if diagnosis.left_out_kind(without_mark(text)) is some(kind) {
+  if diagnosis.left_out_kind(without_mark(text), x_rule) is some(kind) {
     problem == :unsupported(kind)
   } else {
-    (problem is :impossible(_)) == period.is_impossible(without_mark(text))
+    (problem is :impossible(_)) == period.is_impossible(without_mark(text), x_rule)
   }
 }
 
 // So it's refused, with the reason above, and never guessed at.
-pub proof fn what_is_left_out_or_impossible_is_no_date(text: [u8], date: Date) {
-  require diagnosis.left_out_kind(without_mark(text)) is not none
-    or period.is_impossible(without_mark(text))
+pub proof fn what_is_left_out_or_impossible_is_no_date(text: [u8], date: Date, x_rule: XRule) {
+  require diagnosis.left_out_kind(without_mark(text), x_rule) is not none
+    or period.is_impossible(without_mark(text), x_rule)
 
-  claim not date.is_written_as(text)
+  claim not date.is_written_as(text, x_rule)
 }
 
 pub spec fn is_marked(text: [u8]) -> Bool {

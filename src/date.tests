@@ -40,6 +40,52 @@ test "level 2 is unsupported" {
   expect Date.read("1950S2") fails :unsupported(:significant_digits)
 }
 
+test "with X in any digit, a date may still have a mark" {
+  text = each("1850-03-1X", "185X-03", "1850-XX-04", "18X0", "1XXX", "XXXX-XX-XX", "-00X0")
+  plain = Date.read(text, :any_digit)
+  expect not plain.is_doubtful
+  expect Date.read(text + each("?", "~", "%"), :any_digit) == Date { ..plain, is_doubtful: true }
+}
+
+test "with X in any digit, a month of 2X, 3X or 4X is a season unless a day follows" {
+  month = each("2X", "3X", "4X", "21", "41")
+  year = each("1850", "185X", "-XXXX", "-0000")
+  expect Date.read("{year}-{month}{each("", "?")}", :any_digit) fails :unsupported(:season)
+  expect Date.read("185X-{month}-{each("04", "XX")}", :any_digit) fails :impossible(
+    :no_month_fits(_)
+  )
+}
+
+expect Date.read(each("1850-2X", "1850-3X", "185X-13")) fails :unsupported(:inner_x)
+expect Date.read(each("185X-20", "185X-42", "1850-5X"), :any_digit) fails :impossible(_)
+
+test "with X in any digit, other dates are refused as they are without it" {
+  text = each(
+    "-0000-03-1X",
+    "-0000-XX-04",
+    "-0000-5X",
+    "1850-03-1XT10:00",
+    "1850-03-1X 10:30",
+    "XXXXX",
+    "Y17X",
+    "185X?-03",
+    "[185X-03]",
+    "185XS2",
+    "1850-X",
+    "1850-13-XX",
+    "1850-02-30",
+    "1700-02-29",
+  )
+  _ = Date.read(text) catch problem {
+    expect Date.read(text, :any_digit) fails problem
+    return
+  }
+
+  panic("it isn't a date")
+}
+
+expect Date.read("-0000-03-1X", :any_digit) fails :malformed(:negative_zero)
+
 test "what isn't EDTF is malformed" {
   expect Date.read(each("1850-3-4", "850", "185?", "1850-03-1?")) fails :malformed(:too_few_digits)
   expect Date.read(each("1850–03", "1850\u{a0}")) fails :malformed(:not_ascii)

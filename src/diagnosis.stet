@@ -1,6 +1,6 @@
 // Works out what a refused date was meant to be. This only chooses the reason that's reported, and
 // never gets a date accepted.
-import ./period
+import ./period { XRule }
 import ./problem { Problem, Unsupported }
 
 const digits = ascii_set("0123456789")
@@ -13,13 +13,15 @@ const full_widths = [4, 2, 2]
 
 // `text` is one date in its normal spelling, without its final mark, and `problem` is why it
 // couldn't be read.
-pub fn diagnose(text: Str, problem: Problem) -> Problem {
-  spec left_out = left_out_kind(text.bytes)
+pub fn diagnose(text: Str, problem: Problem, x_rule: XRule) -> Problem {
+  spec left_out = left_out_kind(text.bytes, x_rule)
   claim if left_out is :season { result == :unsupported(:season) }
   claim if left_out is some(kind) and problem is :malformed(:other) { result == :unsupported(kind) }
 
   // Only a season is excused from being impossible, and nothing becomes impossible here.
-  claim if left_out is none and period.is_impossible(text.bytes) and problem is :impossible(_) {
+  claim if left_out is none
+      and period.is_impossible(text.bytes, x_rule)
+      and problem is :impossible(_) {
     result == problem
   }
 
@@ -27,7 +29,7 @@ pub fn diagnose(text: Str, problem: Problem) -> Problem {
 
   date = text.trim_prefix("-")
   fields = date.split('-').list()
-  if is_season(fields) { return :unsupported(:season) }
+  if is_season(fields, x_rule) { return :unsupported(:season) }
   if problem is not :malformed(:other) { return problem }
 
   if has_long_year(text) { return :unsupported(:long_year) }
@@ -46,9 +48,10 @@ pub fn diagnose(text: Str, problem: Problem) -> Problem {
 }
 
 // Level 1 has the seasons 21 to 24. Level 2 goes on to 41, with hemispheres, quarters and halves.
-fn is_season(fields: [Str]) -> Bool {
+fn is_season(fields: [Str], x_rule: XRule) -> Bool {
   [_, month] = fields else return false
-  has_full_fields(fields) and month.parse_digits(10) is some(21..=41)
+  is_blotted = x_rule is :any_digit and month is "2X" | "3X" | "4X"
+  has_full_fields(fields) and (is_blotted or month.parse_digits(10) is some(21..=41))
 }
 
 // EDTF writes Y170000002, and ISO 8601 writes +12345.
@@ -89,9 +92,13 @@ fn is_number(field: Str) -> Bool {
 }
 
 // Which of the three things that the spec leaves out is this, if any? `text` has no mark.
-pub spec fn left_out_kind(text: [u8]) -> Unsupported? {
+pub spec fn left_out_kind(text: [u8], x_rule: XRule) -> Unsupported? {
   date = period.unsigned(text)
-  if period.has_form(date, "9999-99".bytes) and 21 <= month_number(date) <= 41 { return :season }
+  if period.has_form(date, "####-99".bytes) and 21 <= month_number(date) <= 41 { return :season }
+  if x_rule is :any_digit and period.has_form(date, "####-9X".bytes) and '2' <= date[5] <= '4' {
+    return :season
+  }
+
   if starts_like(date, "9999-99-99T9".bytes) { return :time_of_day }
   if starts_like(date, "99999".bytes) or starts_like(text, "+99999".bytes) { return :long_year }
   if starts_like(text, "Y9".bytes) or starts_like(text, "Y-9".bytes) { return :long_year }

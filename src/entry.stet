@@ -3,7 +3,7 @@ import ./calendar { Day }
 import ./date { Date }
 import ./diagnosis
 import ./order { Leeway }
-import ./period
+import ./period { XRule }
 import ./problem { Problem }
 import ./span { Span }
 import ./spelling
@@ -24,15 +24,21 @@ pub type Finding =
 
 // Takes the two cells as the archivist wrote them, so that the claims reach from her text to the
 // findings.
-pub fn Entry.check(death: Str, burial: Str, leeway: Leeway?) -> (Entry, List<Finding>) {
-  claim result.0.death == Cell.read(death, leeway) and result.0.burial == Cell.read(burial, leeway)
+pub fn Entry.check(
+  death: Str,
+  burial: Str,
+  leeway: Leeway?,
+  x_rule: XRule = :level_1,
+) -> (Entry, List<Finding>) {
+  claim result.0.death == Cell.read(death, leeway, x_rule)
+    and result.0.burial == Cell.read(burial, leeway, x_rule)
   claim result.1 == result.0.findings(leeway)
 
   // Two valid cells are flagged by the spec's rule, and no others are.
   spec is_flagged = result.1.has(:burial_before_death)
   claim is_flagged == any died: Span, buried: Span {
-    is_valid_as(death, died, leeway)
-      and is_valid_as(burial, buried, leeway)
+    is_valid_as(death, died, leeway, x_rule)
+      and is_valid_as(burial, buried, leeway, x_rule)
       and buried.is_before(died, leeway)
   }
 
@@ -51,10 +57,14 @@ pub fn Entry.check(death: Str, burial: Str, leeway: Leeway?) -> (Entry, List<Fin
   }
 
   // No impossible or unsupported date goes unreported, whatever else is wrong with the entry.
-  claim reports_each_date(result.1, :death, spelling.normal_spelling(death.bytes))
-  claim reports_each_date(result.1, :burial, spelling.normal_spelling(burial.bytes))
+  claim reports_each_date(result.1, :death, spelling.normal_spelling(death.bytes), x_rule)
+  claim reports_each_date(result.1, :burial, spelling.normal_spelling(burial.bytes), x_rule)
 
-  entry = Entry { death: Cell.read(death, leeway), burial: Cell.read(burial, leeway) }
+  entry = Entry {
+    death: Cell.read(death, leeway, x_rule),
+    burial: Cell.read(burial, leeway, x_rule),
+  }
+
   findings = entry.findings(leeway)
 
   proof each_date_is_reported(
@@ -62,16 +72,18 @@ pub fn Entry.check(death: Str, burial: Str, leeway: Leeway?) -> (Entry, List<Fin
     :death,
     entry.death.reading,
     spelling.normal_spelling(death.bytes),
+    x_rule,
   )
   proof each_date_is_reported(
     findings,
     :burial,
     entry.burial.reading,
     spelling.normal_spelling(burial.bytes),
+    x_rule,
   )
   proof if entry.death.reading is :valid(died) and entry.burial.reading is :valid(buried) {
-    start_is_as_written(death, died)
-    end_is_as_written(burial, buried)
+    start_is_as_written(death, died, x_rule)
+    end_is_as_written(burial, buried, x_rule)
     if died.start is some(start) and buried.end is some(end) {
       prove every death_day: Day, burial_day: Day {
         if start.period.holds(death_day)
@@ -88,21 +100,21 @@ pub fn Entry.check(death: Str, burial: Str, leeway: Leeway?) -> (Entry, List<Fin
   (entry, findings)
 }
 
-pub fn Cell.read(written: Str, leeway: Leeway?) -> Cell {
+pub fn Cell.read(written: Str, leeway: Leeway?, x_rule: XRule = :level_1) -> Cell {
   spec spelled = spelling.normal_spelling(written.bytes)
   claim every span: Span {
-    is_valid_as(written, span, leeway) == (result.reading == :valid(span))
+    is_valid_as(written, span, leeway, x_rule) == (result.reading == :valid(span))
   }
 
   claim (result.reading is :blank) == every c in written.bytes { c is ' ' | '\t' | '\r' | '\n' }
-  claim if result.reading is :refused(problems) { span.are_reasons_for(problems, spelled) }
+  claim if result.reading is :refused(problems) { span.are_reasons_for(problems, spelled, x_rule) }
   claim if result.reading is :valid(_) { result.text.bytes == spelled }
   claim if result.reading is not :valid(_) { result.text == written }
   claim spelling.is_faithful(result.text, written)
 
   normal = spelling.normalize(written)
   if normal.is_empty() { return Cell { text: written, reading: :blank } }
-  span = Span.read(normal, leeway) catch refusal {
+  span = Span.read(normal, leeway, x_rule) catch refusal {
     return Cell { text: written, reading: :refused(refusal.problems) }
   }
 
@@ -151,8 +163,9 @@ fn Entry.order_finding(self, leeway: Leeway?) -> Finding? {
 }
 
 // The cell is a valid date or interval, and this is the span that it stands for.
-pub spec fn is_valid_as(written: Str, span: Span, leeway: Leeway?) -> Bool {
-  span.is_written_as(spelling.normal_spelling(written.bytes)) and not span.runs_backward(leeway)
+pub spec fn is_valid_as(written: Str, span: Span, leeway: Leeway?, x_rule: XRule) -> Bool {
+  span.is_written_as(spelling.normal_spelling(written.bytes), x_rule)
+    and not span.runs_backward(leeway)
 }
 
 spec fn Cell.has_problem(self, problem: Problem) -> Bool {
@@ -171,17 +184,18 @@ spec fn is_buried_before_death(entry: Entry, leeway: Leeway?) -> Bool {
 }
 
 // With more than one slash, as in 04/03/1850, there's no telling what the dates are.
-spec fn reports_each_date(findings: [Finding], event: Event, cell: [u8]) -> Bool {
+spec fn reports_each_date(findings: [Finding], event: Event, cell: [u8], x_rule: XRule) -> Bool {
   end_of(cell).has('/')
-    or (reports(findings, event, start_of(cell)) and reports(findings, event, end_of(cell)))
+    or (reports(findings, event, start_of(cell), x_rule)
+      and reports(findings, event, end_of(cell), x_rule))
 }
 
-spec fn reports(findings: [Finding], event: Event, text: [u8]) -> Bool {
+spec fn reports(findings: [Finding], event: Event, text: [u8], x_rule: XRule) -> Bool {
   unmarked = date.without_mark(text)
-  if diagnosis.left_out_kind(unmarked) is some(kind) {
+  if diagnosis.left_out_kind(unmarked, x_rule) is some(kind) {
     findings.has(:refused(event, :unsupported(kind)))
   } else {
-    not period.is_impossible(unmarked) or any problem: Problem {
+    not period.is_impossible(unmarked, x_rule) or any problem: Problem {
       problem is :impossible(_) and findings.has(:refused(event, problem))
     }
   }
@@ -196,28 +210,34 @@ spec fn fits(text: [u8], day: Day) -> Bool { period.agrees(date.without_mark(tex
 
 spec fn has_mark(text: [u8]) -> Bool { text.has('?') or text.has('~') or text.has('%') }
 
-proof fn each_date_is_reported(findings: [Finding], event: Event, reading: Reading, cell: [u8]) {
+proof fn each_date_is_reported(
+  findings: [Finding],
+  event: Event,
+  reading: Reading,
+  cell: [u8],
+  x_rule: XRule,
+) {
   require match reading {
     :blank => cell == []
-    :valid(valid) => valid.is_written_as(cell)
-    :refused(problems) => span.are_reasons_for(problems, cell)
+    :valid(valid) => valid.is_written_as(cell, x_rule)
+    :refused(problems) => span.are_reasons_for(problems, cell, x_rule)
       and every problem in problems { findings.has(:refused(event, problem)) }
   }
 
-  claim reports_each_date(findings, event, cell)
+  claim reports_each_date(findings, event, cell, x_rule)
 
-  an_end_needs_no_report(findings, event, start_of(cell))
-  an_end_needs_no_report(findings, event, end_of(cell))
+  an_end_needs_no_report(findings, event, start_of(cell), x_rule)
+  an_end_needs_no_report(findings, event, end_of(cell), x_rule)
 }
 
-proof fn an_end_needs_no_report(findings: [Finding], event: Event, text: [u8]) {
-  claim if span.is_end(text) { reports(findings, event, text) }
+proof fn an_end_needs_no_report(findings: [Finding], event: Event, text: [u8], x_rule: XRule) {
+  claim if span.is_end(text, x_rule) { reports(findings, event, text, x_rule) }
 }
 
-proof fn start_is_as_written(written: Str, span: Span) {
+proof fn start_is_as_written(written: Str, span: Span, x_rule: XRule) {
   spec spelled = spelling.normal_spelling(written.bytes)
 
-  require span.is_written_as(spelled)
+  require span.is_written_as(spelled, x_rule)
 
   claim if span.start is some(start) {
     every day: Day {
@@ -228,10 +248,10 @@ proof fn start_is_as_written(written: Str, span: Span) {
   claim if span.start is some(start) and has_mark(start_of(written.bytes)) { start.is_doubtful }
 }
 
-proof fn end_is_as_written(written: Str, span: Span) {
+proof fn end_is_as_written(written: Str, span: Span, x_rule: XRule) {
   spec spelled = spelling.normal_spelling(written.bytes)
 
-  require span.is_written_as(spelled)
+  require span.is_written_as(spelled, x_rule)
 
   claim if span.end is some(end) {
     every day: Day {

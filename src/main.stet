@@ -1,9 +1,10 @@
-// burial-dates [--leeway DAYS] [FILE]
+// burial-dates [--leeway DAYS] [--any-digit] [FILE]
 import cli
 import io
 import system
 import unix { Stderr }
 import ./order { Leeway }
+import ./period { XRule }
 import ./register
 import ./report
 
@@ -13,9 +14,13 @@ data Options {
   file: cli.FileOrDash?,  // the register, or standard input if it's left out
   // how many days a date marked ?, ~ or % may be off by. Without this, such dates prove no conflict
   leeway: Leeway?,
+  // let X stand for any digit, as in 1850-03-1X or 18X0-03-04, which takes EDTF level 2
+  any_digit: Bool,
 }
 
-Options is cli.Cli { file as "FILE", leeway as "--leeway DAYS" }
+Options is cli.Cli {
+  file as "FILE", leeway as "--leeway DAYS", any_digit as "--any-digit"
+}
 
 const exit_clean: u8 = 0
 const exit_problems: u8 = 1
@@ -25,14 +30,15 @@ const exit_output_lost: u8 = 3
 fn main() -> u8 {
   // The exit code gives a verdict only if the register and the report were both written.
   claim if result == exit_clean or result == exit_problems {
-    after register.check(_, _) returned _ {
+    after register.check(_, _, _) returned _ {
       io.with_stdout returned _ and last Stderr.write returned :done
     }
   }
 
   options = cli.read<Options>("burial-dates") catch e { return cli.report(e) }
   contents = read_register(options.file) catch e { return stop(exit_unreadable, "{e}") }
-  checked = register.check(contents, options.leeway) catch e {
+  x_rule: XRule = if options.any_digit { :any_digit } else { :level_1 }
+  checked = register.check(contents, options.leeway, x_rule) catch e {
     return stop(exit_unreadable, report.describe_unreadable(e))
   }
 

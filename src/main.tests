@@ -79,6 +79,91 @@ test "leeway decides a doubtful conflict, and a note alone isn't a failure" with
   })
 }
 
+// The register comes back with only its x in capitals.
+fn expect_clean(arguments: Str, rows: [Str]) {
+  input = "death,burial\n" + lines(rows)
+  expect run_command(arguments, input: input) == CommandResult {
+    stdout: input.replace("x", "X"),
+    stderr: "{rows.size} entries: 0 burials before death, 0 other problems, 0 notes\n",
+  }
+}
+
+test "with --any-digit, an entry that could be in order passes" with scenarios {
+  with_tool(() => {
+    expect_clean("--any-digit", [
+      "1850-03-1x,1850-03-10", "185x-03,1850-03-01", "1850-xx-31,1850-01-31", "1xxx,xxxx-xx-04",
+      "-00x0,-0090-01-01", "1850-11-30,1850-x1",
+    ])
+    expect_clean("--leeway 3 --any-digit", [
+      "1850-03-2x~,1850-03-17", "1850-03-19,1850-03-15/1850-03-1x", "1850-03-2x/..,1850-03-1x?",
+    ])
+
+    write_file("register.csv", "name,death,burial\nBen, 18x0-03-04 ?~,1850-03-07\n")
+    expect run_command("--any-digit register.csv") == CommandResult {
+      stdout: "name,death,burial\nBen,18X0-03-04%,1850-03-07\n",
+      stderr: "1 entry: 0 burials before death, 0 other problems, 0 notes\n",
+    }
+  })
+}
+
+test "with --any-digit, only real days can put an entry in order" with scenarios {
+  with_tool(() => {
+    expect run_command("--any-digit", input: "death,burial\n18xx-02-29,1804-02-28\n")
+      == CommandResult {
+        exit_code: 1,
+        stdout: "death,burial\n18XX-02-29,1804-02-28\n",
+        stderr: lines([
+          `line 2: conflict: burial "1804-02-28" is before death "18XX-02-29"`,
+          `1 entry: 1 burial before death, 0 other problems, 0 notes`,
+        ]),
+      }
+  })
+}
+
+test "with --any-digit, a refused date comes back as written, with its reason" with scenarios {
+  refused = lines([
+    "death,burial", "1850-02-3x,185x-04-31", "18x1-02-29,x700-02-29", "185x-13,1850-2x-04",
+    "1850-03-2x/1850-03-1x,1850-xx-32", "1850-2x,1850-03-1xT10:00",
+  ])
+  no_leap_year = "29 February needs a Gregorian leap year, and none fits"
+  report = lines([
+    `line 2: impossible: death "1850-02-3x": no month that fits 02 ever has a day 3X`,
+    `line 2: impossible: burial "185x-04-31": no month that fits 04 ever has a day 31`,
+    "line 3: impossible: death \"18x1-02-29\": {no_leap_year} 18X1",
+    "line 3: impossible: burial \"x700-02-29\": {no_leap_year} X700",
+    `line 4: impossible: death "185x-13": no month fits 13`,
+    `line 4: impossible: burial "1850-2x-04": no month fits 2X`,
+    `line 5: impossible: death "1850-03-2x/1850-03-1x": the interval ends before it starts`,
+    `line 5: impossible: burial "1850-xx-32": no month that fits XX ever has a day 32`,
+    `line 6: unsupported: death "1850-2x": seasons aren't supported`,
+    `line 6: unsupported: burial "1850-03-1xT10:00": times of day aren't supported`,
+    `line 7: unsupported: death "185x-21": seasons aren't supported`,
+    `7 entries: 0 burials before death, 11 other problems, 0 notes`,
+  ])
+  with_tool(() => {
+    expect run_command("--any-digit", input: refused + "185x-21,1850-0x-04\n1x00-02-29,1850-0x\n")
+      == CommandResult {
+        exit_code: 1,
+        stdout: refused + "185x-21,1850-0X-04\n1X00-02-29,1850-0X\n",
+        stderr: report,
+      }
+  })
+}
+
+test "without --any-digit, a misplaced X is refused, and I'm told of the option" with scenarios {
+  with_tool(() => {
+    expect run_command("", input: "death,burial\n1850-03-1x,1850-03-xx\n") == CommandResult {
+      exit_code: 1,
+      stdout: "death,burial\n1850-03-1x,1850-03-XX\n",
+      stderr: lines([
+        `line 2: unsupported: death "1850-03-1x": X can only end a lone year (185X, 18XX), or be `
+          + "a whole month or day (1850-03-XX, 1850-XX-XX), unless you give --any-digit",
+        `1 entry: 0 burials before death, 1 other problem, 0 notes`,
+      ]),
+    }
+  })
+}
+
 test "every row comes back in order, and each remark has its line" (
   register: Register,
   era: Era,

@@ -2,36 +2,57 @@
 // here.
 import time
 import ./calendar { Day, Year, is_before }
+import ./pattern { Pattern }
 import ./problem { Problem }
 
+// Not every day between the two need agree with the digits: 1850-XX-04 has only twelve that do.
 pub data Period { first: Day, last: Day }
+
+// Where an X may stand.
+pub type XRule = level_1 | any_digit
 
 type Digit = Int where 0 <= it <= 9
 type TwoDigits = Int where 0 <= it <= 99
 type FourDigits = Int where 0 <= it <= 9999
 
-pub fn Period.read(text: [u8]) -> Period fails Problem {
-  // The period has every day that agrees with the written digits, and no other.
-  claim if succeeds {
+pub fn Period.read(text: [u8], x_rule: XRule = :level_1) -> Period fails Problem {
+  // In level 1's forms, the period has every day that agrees with the written digits, and no other.
+  claim if succeeds and has_level_1_form(unsigned(text)) {
     every day: Day { agrees(text, day) == result.holds(day) }
   }
 
   claim if succeeds {
-    has_level_1_form(unsigned(text)) and agrees(text, result.first)
+    has_supported_form(unsigned(text), x_rule) and agrees(text, result.first)
   }
 
   // No other period would do for this text.
   claim every period: Period {
-    period.is_written_as(text) == (succeeds and result == period)
+    period.is_written_as(text, x_rule) == (succeeds and result == period)
   }
 
   // A real date is never refused.
-  claim if fails and has_level_1_form(unsigned(text)) {
+  claim if fails and has_supported_form(unsigned(text), x_rule) {
     every day: Day { not agrees(text, day) }
   }
 
-  claim (fails :impossible(_)) == is_impossible(text)
+  claim (fails :impossible(_)) == is_impossible(text, x_rule)
 
+  // Level 1 goes first, so that its dates, and the year -0000, have the same reasons by either
+  // rule.
+  read_level_1(text) catch problem {
+    if x_rule is :level_1 or problem is not :malformed(:other) { fail problem }
+    read_any_digit(text)
+  }
+}
+
+fn read_any_digit(text: [u8]) -> Period fails Problem {
+  pattern = Pattern.read(text) else fail Problem.malformed(:other)
+  first = pattern.find_day(:first) else fail Problem.impossible(pattern.why_impossible())
+  last = pattern.find_day(:last) else panic("if a day fits, then there's a last one")
+  Period { first, last }
+}
+
+fn read_level_1(text: [u8]) -> Period fails Problem {
   is_negative = text.first() == '-'
   match if is_negative { text[1..] } else { text } {
     [a, b, 'X', 'X'] => years(is_negative, four_digits(a, b, '0', '0'), four_digits(a, b, '9', '9'))
@@ -96,9 +117,9 @@ pub spec fn Period.holds(self, day: Day) -> Bool {
 
 // The text has a form that's supported, and the period runs from the first day that agrees with
 // its digits to the last.
-pub spec fn Period.is_written_as(self, text: [u8]) -> Bool {
+pub spec fn Period.is_written_as(self, text: [u8], x_rule: XRule) -> Bool {
   opaque
-  has_level_1_form(unsigned(text))
+  has_supported_form(unsigned(text), x_rule)
     and agrees(text, @first)
     and agrees(text, @last)
     and every day: Day {
@@ -107,8 +128,8 @@ pub spec fn Period.is_written_as(self, text: [u8]) -> Bool {
 }
 
 // It's well written, and no day of the calendar agrees with it.
-pub spec fn is_impossible(text: [u8]) -> Bool {
-  has_level_1_form(unsigned(text))
+pub spec fn is_impossible(text: [u8], x_rule: XRule) -> Bool {
+  has_supported_form(unsigned(text), x_rule)
     and not has_negative_zero(text)
     and every day: Day { not agrees(text, day) }
 }
@@ -140,15 +161,30 @@ pub spec fn unsigned(text: [u8]) -> [u8] {
   if text.size > 0 and text[0] == '-' { text[1..] } else { text }
 }
 
+pub spec fn has_supported_form(date: [u8], x_rule: XRule) -> Bool {
+  match x_rule {
+    :level_1 => has_level_1_form(date)
+    :any_digit => has_any_digit_form(date)
+  }
+}
+
+pub spec fn has_any_digit_form(date: [u8]) -> Bool {
+  ["####", "####-##", "####-##-##"].any(form => has_form(date, form.bytes))
+}
+
 pub spec fn has_level_1_form(date: [u8]) -> Bool {
   ["9999", "999X", "99XX", "9999-99", "9999-XX", "9999-99-99", "9999-99-XX", "9999-XX-XX"].any(
     form => has_form(date, form.bytes)
   )
 }
 
-// In a form, 9 stands for any digit.
+// In a form, 9 stands for any digit, and # for any digit or X.
 pub spec fn has_form(date: [u8], form: [u8]) -> Bool {
   date.size == form.size and every i in 0..form.size {
-    if form[i] == '9' { '0' <= date[i] <= '9' } else { date[i] == form[i] }
+    match form[i] {
+      '9' => '0' <= date[i] <= '9'
+      '#' => '0' <= date[i] <= '9' or date[i] == 'X'
+      else => date[i] == form[i]
+    }
   }
 }

@@ -22,7 +22,7 @@ pub table Unsupported | reason: Str {
   season              | "seasons aren't supported"
   time_of_day         | "times of day aren't supported"
   long_year           | "years beyond four digits aren't supported"
-  inner_x             | "X can only end a lone year (185X, 18XX), or be a whole month or day (1850-03-XX, 1850-XX-XX)"
+  inner_x             | "X can only end a lone year (185X, 18XX), or be a whole month or day (1850-03-XX, 1850-XX-XX), unless you give --any-digit"
   inner_mark          | "a mark of doubt can only follow the whole date"
   set                 | "sets of dates aren't supported"
   significant_digits  | "significant digits aren't supported"

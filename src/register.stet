@@ -2,6 +2,7 @@
 import csv
 import ./entry { Entry, Event, Finding }
 import ./order { Leeway }
+import ./period { XRule }
 
 pub data Checked { normalized: Text, entry_count: Int, remarks: List<Remark> }
 
@@ -21,12 +22,13 @@ pub type Unreadable =
   | missing_column(Event)
   | repeated_column(Event)
 
-pub fn check(contents: [u8], leeway: Leeway?) -> Checked fails Unreadable {
+pub fn check(contents: [u8], leeway: Leeway?, x_rule: XRule = :level_1) -> Checked
+    fails Unreadable {
   text = contents.utf8() else fail Unreadable.not_utf8(first_line_not_utf8(contents))
-  check_text(text, leeway) catch csv.ParseError(error) { fail Unreadable.not_csv(error) }
+  check_text(text, leeway, x_rule) catch csv.ParseError(error) { fail Unreadable.not_csv(error) }
 }
 
-fn check_text(text: Str, leeway: Leeway?) -> Checked {
+fn check_text(text: Str, leeway: Leeway?, x_rule: XRule) -> Checked {
   var rows = csv.reader(text, ',')
   header: List<Text> = if next_filled_row(edit rows) { copy rows.row } else { [] }
   if header.any(cell => is_suspected_ditto(cell)) {
@@ -52,7 +54,7 @@ fn check_text(text: Str, leeway: Leeway?) -> Checked {
       continue
     }
 
-    (entry, findings) = Entry.check(rows.row[death_column], rows.row[burial_column], leeway)
+    (entry, findings) = Entry.check(rows.row[death_column], rows.row[burial_column], leeway, x_rule)
     for finding in findings {
       remarks.push(Remark { line: rows.line, topic: :dates(entry, finding) })
     }

@@ -1,6 +1,7 @@
 // When something happened: on one date, or at some time in an interval.
 import ./date { Date }
 import ./order { Leeway }
+import ./period { XRule }
 import ./problem { Problem }
 
 // A single date is both ends. An end is none if it's open (..) or unknown (left empty), since
@@ -14,20 +15,20 @@ fn Refusal.of(problem: Problem) -> Refusal { Refusal { problems: [problem] } }
 
 // `text` is in its normal spelling. An interval that runs backward is impossible only if its doubt
 // can't account for that, which depends on the leeway.
-pub fn Span.read(text: Str, leeway: Leeway?) -> Span fails Refusal {
+pub fn Span.read(text: Str, leeway: Leeway?, x_rule: XRule = :level_1) -> Span fails Refusal {
   // Each end is read from its own side of the slash, and a span that's in order is never refused.
   claim every span: Span {
-    (span.is_written_as(text.bytes) and not span.runs_backward(leeway))
+    (span.is_written_as(text.bytes, x_rule) and not span.runs_backward(leeway))
       == (succeeds and result == span)
   }
 
-  claim if fails refusal { are_reasons_for(refusal.problems, text.bytes) }
+  claim if fails refusal { are_reasons_for(refusal.problems, text.bytes, x_rule) }
   claim if succeeds and result.start is some(start) and result.end is some(end) {
     not text.has('/') or not order.definitely_precedes(end, start, leeway)
   }
 
   (before_slash, some(after_slash)) = text.cut('/') else {
-    date = Date.read(text) catch problem { fail Refusal.of(problem) }
+    date = Date.read(text, x_rule) catch problem { fail Refusal.of(problem) }
     return Span { start: date, end: date }
   }
 
@@ -35,11 +36,11 @@ pub fn Span.read(text: Str, leeway: Leeway?) -> Span fails Refusal {
 
   var problems = List<Problem>()
   span = Span {
-    start: read_end(before_slash) catch problem {
+    start: read_end(before_slash, x_rule) catch problem {
       problems.push(problem)
       none
     },
-    end: read_end(after_slash) catch problem {
+    end: read_end(after_slash, x_rule) catch problem {
       problems.push_unique(problem)
       none
     },
@@ -54,14 +55,14 @@ pub fn Span.read(text: Str, leeway: Leeway?) -> Span fails Refusal {
   }
 }
 
-fn read_end(text: Str) -> Date? {
+fn read_end(text: Str, x_rule: XRule) -> Date? {
   claim every end: Date? {
-    is_end_written_as(end, text.bytes) == (succeeds and result == end)
+    is_end_written_as(end, text.bytes, x_rule) == (succeeds and result == end)
   }
 
-  claim if fails problem { date.is_reason_for(problem, text.bytes) }
+  claim if fails problem { date.is_reason_for(problem, text.bytes, x_rule) }
 
-  if text is "" | ".." { none } else { Date.read(text) }
+  if text is "" | ".." { none } else { Date.read(text, x_rule) }
 }
 
 // Does it run backward as written, with no leeway to say whether its doubt accounts for that?
@@ -69,47 +70,55 @@ pub fn Span.needs_leeway(self, leeway: Leeway?) -> Bool {
   @start is some(start) and @end is some(end) and order.needs_leeway(end, start, leeway)
 }
 
-pub spec fn Span.is_written_as(self, text: [u8]) -> Bool {
+pub spec fn Span.is_written_as(self, text: [u8], x_rule: XRule) -> Bool {
   (before_slash, rest) = text.cut('/')
   if rest is some(after_slash) {
-    is_end_written_as(@start, before_slash)
-      and is_end_written_as(@end, after_slash)
+    is_end_written_as(@start, before_slash, x_rule)
+      and is_end_written_as(@end, after_slash, x_rule)
       and (@start is not none or @end is not none)
   } else {
-    @start is some(date) and date.is_written_as(text) and @end == @start
+    @start is some(date) and date.is_written_as(text, x_rule) and @end == @start
   }
 }
 
-spec fn is_end_written_as(end: Date?, text: [u8]) -> Bool {
-  if end is some(date) { date.is_written_as(text) } else { text == [] or text == ['.', '.'] }
+spec fn is_end_written_as(end: Date?, text: [u8], x_rule: XRule) -> Bool {
+  if end is some(date) {
+    date.is_written_as(text, x_rule)
+  } else {
+    text == [] or text == ['.', '.']
+  }
 }
 
 // Why a text is refused. An interval has the problem of each of its bad ends, if it has any.
-pub spec fn are_reasons_for(problems: [Problem], text: [u8]) -> Bool {
+pub spec fn are_reasons_for(problems: [Problem], text: [u8], x_rule: XRule) -> Bool {
   (start, rest) = text.cut('/')
-  if rest is some(end) and not end.has('/') and not is_end(start) and not is_end(end) {
+  if rest is some(end)
+      and not end.has('/')
+      and not is_end(start, x_rule)
+      and not is_end(end, x_rule) {
     return match problems {
-      [both] => date.is_reason_for(both, start) and date.is_reason_for(both, end)
-      [first, second] =>
-        first != second and date.is_reason_for(first, start) and date.is_reason_for(second, end)
+      [both] => date.is_reason_for(both, start, x_rule) and date.is_reason_for(both, end, x_rule)
+      [first, second] => first != second
+        and date.is_reason_for(first, start, x_rule)
+        and date.is_reason_for(second, end, x_rule)
       else => false
     }
   }
 
   [problem] = problems else return false
-  end = rest else return date.is_reason_for(problem, text)
+  end = rest else return date.is_reason_for(problem, text, x_rule)
   if end.has('/') { return problem == :malformed(:many_slashes) }
-  if not is_end(start) { return date.is_reason_for(problem, start) }
-  if not is_end(end) { return date.is_reason_for(problem, end) }
-  if is_end_written_as(none, start) and is_end_written_as(none, end) {
+  if not is_end(start, x_rule) { return date.is_reason_for(problem, start, x_rule) }
+  if not is_end(end, x_rule) { return date.is_reason_for(problem, end, x_rule) }
+  if is_end_written_as(none, start, x_rule) and is_end_written_as(none, end, x_rule) {
     return problem == :malformed(:no_ends)
   }
 
   problem == :impossible(:ends_before_start)
 }
 
-pub spec fn is_end(text: [u8]) -> Bool {
-  any end: Date? { is_end_written_as(end, text) }
+pub spec fn is_end(text: [u8], x_rule: XRule) -> Bool {
+  any end: Date? { is_end_written_as(end, text, x_rule) }
 }
 
 // This span has a latest possible day, the other has an earliest, and the first is the earlier.
