@@ -69,6 +69,11 @@ It's impossible if no month fits (`185X-13`), if no month that fits ever has suc
 (`1850-02-3X`), or if it could only be 29 February and no leap year fits (`18X1-02-29`). A month of
 `2X`, `3X` or `4X` with no day after it is reported as a season.
 
+If there's just one way to fill in a date's Xs, a note gives it, so that you can look at the page
+again. The register keeps the X.
+
+    line 2: note: death "1850-11-3X" can only be "1850-11-30"
+
 ### Ditto marks
 
 Write a ditto as `do.` or `""""`. A bare `"` starts a quoted cell, which takes in the rows up to the

@@ -10,6 +10,13 @@ pub type DayNumber = Int where -5_000_000 <= it <= 5_000_000
 pub data Day { year: Year, month: time.Month, day: time.Day }
   where day <= time.days_in_month(year, month)
 
+Day is Shown {
+  fn text(self) -> Text {
+    sign = if @year < 0 { "-" } else { "" }
+    "{sign}{@year.abs().zero_pad(4)}-{@month.zero_pad(2)}-{@day.zero_pad(2)}"
+  }
+}
+
 // The calendar repeats exactly after this long.
 const years_per_cycle = 400
 const days_per_cycle = 146_097

@@ -93,3 +93,22 @@ test "what isn't EDTF is malformed" {
     each("?", "Y", "YULE", "C. 1850", "04-03-1850", "18?0", "1850-03-04T", "1850-")
   ) fails :malformed(:other)
 }
+
+fn single_reading_of(text: Str) -> Text? { Date.read(text, :any_digit).single_reading(text) }
+
+test single_reading_of {
+  "1850-11-3X"   => "1850-11-30"
+  "1850-X3?"     => "1850-03?"
+  "1850-X0"      => "1850-10"
+  "1850-X1-31%"  => "1850-01-31%"
+  "1850-X2-29"   => "1850-12-29"
+  "-0044-X4-3X~" => "-0044-04-30~"
+  "1852-X2-29"   => none
+  "1850-12-3X"   => none
+  "1850-X3-XX"   => none
+  "1850-03-XX"   => none
+  "1850-XX"      => none
+  "185X-02-29"   => none
+  "-000X"        => none
+  "1850-11-30"   => none
+}

@@ -5,7 +5,7 @@ import ./diagnosis
 import ./order { Leeway }
 import ./period { XRule }
 import ./problem { Problem }
-import ./span { Span }
+import ./span { Part, Span }
 import ./spelling
 
 pub data Entry { death: Cell, burial: Cell }
@@ -18,6 +18,7 @@ pub type Reading = blank | refused(List<Problem>) | valid(Span)
 pub type Finding =
   | blank(Event)
   | refused(Event, Problem)
+  | single_reading(Event, Part, Text)
   | interval_needs_leeway(Event)
   | burial_before_death
   | order_needs_leeway
@@ -144,7 +145,12 @@ fn Cell.findings(self, event: Event, leeway: Leeway?) -> List<Finding> {
   match @reading {
     :blank => [:blank(event)]
     :refused(problems) => problems.map(problem => Finding.refused(event, problem))
-    :valid(span) => if span.needs_leeway(leeway) { [:interval_needs_leeway(event)] } else { [] }
+    :valid(span) => {
+      var notes = span.single_readings(@text)
+        .map(((part, reading)) => Finding.single_reading(event, part, reading))
+      if span.needs_leeway(leeway) { notes.push(:interval_needs_leeway(event)) }
+      notes
+    }
   }
 }
 

@@ -150,6 +150,44 @@ test "with --any-digit, a refused date comes back as written, with its reason" w
   })
 }
 
+test "a single reading gets a note, which isn't a problem, and keeps its X" with scenarios {
+  input = "death,burial\n1850-11-3x,1850-12-02\n1850-x3 ?,1850-04\n"
+  with_tool(() => {
+    expect run_command("--any-digit", input: input) == CommandResult {
+      stdout: "death,burial\n1850-11-3X,1850-12-02\n1850-X3?,1850-04\n",
+      stderr: lines([
+        `line 2: note: death "1850-11-3X" can only be "1850-11-30"`,
+        `line 3: note: death "1850-X3?" can only be "1850-03?"`,
+        `2 entries: 0 burials before death, 0 other problems, 2 notes`,
+      ]),
+    }
+  })
+}
+
+test "each end with a single reading has its note, unless the cell is refused" with scenarios {
+  input = lines([
+    "death,burial", "1850-X2-29,1850-12-28", "1850-X3/1850-X3,../1850-X4~",
+    "1850-X4/1850-X3,1850-X3/1850-13", "1850-X4?/1850-03,", "1850-03-19/1850-03-1X,1850-03-X9",
+  ])
+  report = lines([
+    `line 2: note: death "1850-X2-29" can only be "1850-12-29"`,
+    `line 2: conflict: burial "1850-12-28" is before death "1850-X2-29"`,
+    `line 3: note: the start of death "1850-X3/1850-X3" can only be "1850-03"`,
+    `line 3: note: the end of death "1850-X3/1850-X3" can only be "1850-03"`,
+    `line 3: note: the end of burial "../1850-X4~" can only be "1850-04~"`,
+    `line 4: impossible: death "1850-X4/1850-X3": the interval ends before it starts`,
+    `line 4: impossible: burial "1850-X3/1850-13": there is no month 13`,
+    `line 5: note: the start of death "1850-X4?/1850-03" can only be "1850-04?"`,
+    `line 5: note: give --leeway to decide whether death "1850-X4?/1850-03" ends before it starts`,
+    `line 5: note: burial is blank, so the dates weren't compared`,
+    `5 entries: 1 burial before death, 2 other problems, 7 notes`,
+  ])
+  with_tool(() => {
+    expect run_command("--any-digit", input: input)
+      == CommandResult { exit_code: 1, stdout: input, stderr: report }
+  })
+}
+
 test "without --any-digit, a misplaced X is refused, and I'm told of the option" with scenarios {
   with_tool(() => {
     expect run_command("", input: "death,burial\n1850-03-1x,1850-03-xx\n") == CommandResult {

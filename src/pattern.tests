@@ -4,12 +4,7 @@ fn days_of(text: Str) -> Text {
   pattern = Pattern.read(text) else return "not a date"
   first = pattern.find_day(:first) else return Problem.impossible(pattern.why_impossible()).reason()
   last = pattern.find_day(:last) else panic("there's a first day")
-  "{spell(first)} to {spell(last)}"
-}
-
-fn spell(day: Day) -> Text {
-  sign = if day.year < 0 { "-" } else { "" }
-  "{sign}{day.year.abs().zero_pad(4)}-{day.month.zero_pad(2)}-{day.day.zero_pad(2)}"
+  "{first} to {last}"
 }
 
 test days_of {

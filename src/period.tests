@@ -1,11 +1,6 @@
-fn spell(day: Day) -> Text {
-  sign = if day.year < 0 { "-" } else { "" }
-  "{sign}{day.year.abs().zero_pad(4)}-{day.month.zero_pad(2)}-{day.day.zero_pad(2)}"
-}
-
 fn days_of(text: Str) -> Text {
   period = Period.read(text) catch problem { return problem.reason() }
-  "{spell(period.first)} to {spell(period.last)}"
+  "{period.first} to {period.last}"
 }
 
 expect days_of("1850-03-04") == "1850-03-04 to 1850-03-04"

@@ -4,7 +4,7 @@ import ./entry { Entry, Event, Finding }
 import ./register { Checked, Remark, Unreadable }
 
 // Each line names its kind, so that the report can be searched. A note is about something
-// that couldn't be checked, and needn't be a mistake.
+// that couldn't be checked or is worth a second look, and needn't be a mistake.
 type Kind = conflict | impossible | unsupported | malformed | note
 
 pub fn has_problems(checked: Checked) -> Bool {
@@ -40,7 +40,8 @@ fn kind_of(remark: Remark) -> Kind {
       :refused(_, :impossible(_)) => :impossible
       :refused(_, :unsupported(_)) => :unsupported
       :refused(_, :malformed(_)) => :malformed
-      :blank(_) | :interval_needs_leeway(_) | :order_needs_leeway => :note
+      :blank(_) | :single_reading(_, _, _) | :interval_needs_leeway(_) | :order_needs_leeway =>
+        :note
     }
   }
 }
@@ -63,6 +64,10 @@ fn describe_finding(entry: Entry, finding: Finding) -> Text {
   match finding {
     :blank(event) => "{event.name} is blank, so the dates weren't compared"
     :refused(event, problem) => "{quote(entry, event)}: {problem.reason()}"
+    :single_reading(event, part, reading) => {
+      which: Text = if part is :whole { "" } else { "the {part.name} of " }
+      "{which}{quote(entry, event)} can only be \"{reading}\""
+    }
     :interval_needs_leeway(event) =>
       "give --leeway to decide whether {quote(entry, event)} ends before it starts"
     :order_needs_leeway =>

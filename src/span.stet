@@ -8,6 +8,8 @@ import ./problem { Problem }
 // neither sets a limit.
 pub data Span { start: Date?, end: Date? }
 
+pub type Part = whole | start | end
+
 // Each end of an interval may have a problem of its own. One that they share is listed once.
 pub data Refusal { problems: List<Problem> }
 
@@ -68,6 +70,22 @@ fn read_end(text: Str, x_rule: XRule) -> Date? {
 // Does it run backward as written, with no leeway to say whether its doubt accounts for that?
 pub fn Span.needs_leeway(self, leeway: Leeway?) -> Bool {
   @start is some(start) and @end is some(end) and order.needs_leeway(end, start, leeway)
+}
+
+// The dates whose Xs can be filled in just one way, each with that way. `text` is what the span was
+// read from.
+pub fn Span.single_readings(self, text: Str) -> List<(Part, Text)> {
+  var readings = List<(Part, Text)>()
+  (before_slash, after_slash) = text.cut('/')
+  if @start?.single_reading(before_slash) is some(reading) {
+    readings.push((if after_slash is none { :whole } else { :start }, reading))
+  }
+
+  if after_slash is some(end) and @end?.single_reading(end) is some(reading) {
+    readings.push((:end, reading))
+  }
+
+  readings
 }
 
 pub spec fn Span.is_written_as(self, text: [u8], x_rule: XRule) -> Bool {
