@@ -1,6 +1,6 @@
 // These tests run the real main on a simulated machine.
 import server/scenarios { CommandResult, run_command, start_command, write_file }
-import ./model { Days, Era }
+import ./model { Days, Run }
 import ./model_ditto { Typed }
 import ./model_register { Register, ditto_advice, ditto_remark }
 
@@ -204,11 +204,12 @@ test "without --any-digit, a misplaced X is refused, and I'm told of the option"
 
 test "every row comes back in order, and each remark has its line" (
   register: Register,
-  era: Era,
+  run: Run,
   leeway: Days?,
 ) with scenarios {
-  (input, expected) = register.predict(era, leeway)
-  arguments = if leeway is some(days) { "--leeway {days}" } else { "" }
+  (input, expected) = register.predict(run, leeway)
+  var arguments: Text = if run.any_digit { "--any-digit " } else { "" }
+  if leeway is some(days) { arguments.add("--leeway {days}") }
   with_tool(() => { expect run_command(arguments, input: input) == expected })
 }
 

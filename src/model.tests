@@ -1,6 +1,7 @@
 // Compares the program with a slow model, which is written from the spec and shares none of its
 // code, nor its calendar. The model finds a date's possible days by writing out days and years, and
 // trying each against the date's digits.
+import ./period { XRule }
 import ./register
 import ./report
 
@@ -10,6 +11,9 @@ pub type Era = around_1860 | century(Century) | year(Year)
 pub type Century = Int where -99 <= it <= 99
 pub type Year = Int where -9998 <= it <= 9999
 pub type Days = Int where 0 <= it <= 40
+
+// `any_digit` says whether the command is given --any-digit.
+pub data Run { era: Era, any_digit: Bool }
 
 pub fn Era.first_year(self) -> Int {
   match self {
@@ -41,9 +45,22 @@ pub table Mark | indent: Str | written: Str | normal: Str {
   percent      | " "         | "% ?"        | "%"
 }
 
-// `offset` counts days from the era's 1 January.
+// Which characters of a date have a blot, counting back from its end. A blotted digit is an X.
+pub type Spot = Int where 0 <= it <= 9
+pub type Blots = clean | one(Spot) | two(Spot, Spot) | scattered([Bool; 10])
+
+fn Blots.cover(self, spot: Int) -> Bool {
+  match self {
+    :clean => false
+    :one(only) => spot == only
+    :two(a, b) => spot == a or spot == b
+    :scattered(has_blot) => has_blot[spot]
+  }
+}
+
+// `offset` counts days from the era's 1 January. It has its blots only in a run with --any-digit.
 pub type Offset = Int where -40 <= it <= 70
-pub data Sample { offset: Offset, form: Form, mark: Mark }
+pub data Sample { offset: Offset, form: Form, mark: Mark, blots: Blots }
 pub type When = on(Sample) | between(Sample, Sample) | from(Sample) | until(Sample)
 
 fn month_lengths(year: Int) -> [Int; 12] {
@@ -64,34 +81,74 @@ fn days_of(year: Int) -> List<Text> {
 }
 
 // The days from the era's 1 January to the year's.
-fn days_until(year: Int, era: Era) -> Int {
+fn days_until(year: Int, run: Run) -> Int {
   var days = 0
-  for passed in era.first_year()..year { days += month_lengths(passed).sum() }
-  for passed in year..era.first_year() { days -= month_lengths(passed).sum() }
+  for passed in run.era.first_year()..year { days += month_lengths(passed).sum() }
+  for passed in year..run.era.first_year() { days -= month_lengths(passed).sum() }
   days
 }
 
-fn Sample.digits(self, era: Era) -> Text {
-  year = if @offset < 0 { era.first_year() - 1 } else { era.first_year() }
-  full = days_of(year)[@offset - days_until(year, era)]
-  full[..full.size - @form.cut] + @form.filler
-}
-
-fn Sample.written(self, era: Era) -> Text { "{@mark.indent}{@digits(era)}{@mark.written}" }
-
-// Returns the first and last possible day, or none if it could be any day.
-fn Sample.limits(self, era: Era, leeway: Days?) -> (Int, Int)? {
-  slack = if @mark.normal == "" { 0 } else { try leeway }
-  pattern = @digits(era).upper_ascii()
-  var years = List<Int>()
-  for year in max(era.first_year() - 101, -9999)..=min(era.first_year() + 101, 9999) {
-    if fits(pattern, spell_year(year)) { years.push(year) }
+fn Sample.digits(self, run: Run) -> Text {
+  year = if @offset < 0 { run.era.first_year() - 1 } else { run.era.first_year() }
+  full = days_of(year)[@offset - days_until(year, run)]
+  clean = full[..full.size - @form.cut] + @form.filler
+  var digits = ""
+  for at, byte in clean.bytes {
+    has_blot = run.any_digit and byte.is_digit() and @blots.cover(clean.size - 1 - at)
+    digits.push_char(if has_blot { 'x' } else { Char(byte) })
   }
 
-  (first_year, last_year) = (years[0], years[years.size - 1])
+  digits
+}
+
+fn Sample.written(self, run: Run) -> Text { "{@mark.indent}{@digits(run)}{@mark.written}" }
+
+// Returns the first and last possible day, or none if it could be any day.
+fn Sample.limits(self, run: Run, leeway: Days?) -> (Int, Int)? {
+  slack = if @mark.normal == "" { 0 } else { try leeway }
+  pattern = @digits(run).upper_ascii()
+  years = years_that_fit(pattern)
+  first_year = years.first_where(year => has_day(pattern, year)) else panic("a year fits")
+  last_year = years.last_where(year => has_day(pattern, year)) else panic("a year fits")
   first = days_of(first_year).find_where(day => fits(pattern, day)) else panic("a day fits")
   last = days_of(last_year).find_last_where(day => fits(pattern, day)) else panic("a day fits")
-  (days_until(first_year, era) + first - slack, days_until(last_year, era) + last + slack)
+  (days_until(first_year, run) + first - slack, days_until(last_year, run) + last + slack)
+}
+
+// Tries every digit in place of each X in the year.
+fn years_that_fit(pattern: Str) -> List<Int> {
+  var numbers: List<Int> = [0]
+  for byte in pattern.trim_prefix("-").first_bytes(4).bytes {
+    var longer = List<Int>()
+    for number in numbers {
+      for digit in 0..=9 {
+        if byte == 'X' or byte.to_digit(10) == digit { longer.push(number * 10 + digit) }
+      }
+    }
+
+    numbers = longer
+  }
+
+  if pattern.starts_with("-") {
+    numbers.filter(n => n > 0).map(n => -n).reversed()
+  } else {
+    numbers
+  }
+}
+
+fn has_day(pattern: Str, year: Int) -> Bool { days_of(year).any(day => fits(pattern, day)) }
+
+// The one way to fill in the Xs that gives a real date, if there are any and there's just one.
+fn single_reading(pattern: Str) -> Text? {
+  var readings = List<Text>()
+  for year in years_that_fit(pattern) {
+    for day in days_of(year) {
+      if fits(pattern, day) { readings.push_unique(day.first_bytes(pattern.size)) }
+      if readings.size > 1 { return none }
+    }
+  }
+
+  if pattern.has('X') { readings.pop() } else { none }
 }
 
 // Compares the two as far as both go.
@@ -112,29 +169,43 @@ fn When.text(self, spell: fn(Sample) -> Text) -> Text {
   }
 }
 
-fn When.written(self, era: Era) -> Text { @text(date => date.written(era)) }
+fn When.written(self, run: Run) -> Text { @text(date => date.written(run)) }
 
-fn When.normal(self, era: Era) -> Text {
-  @text(date => date.digits(era).upper_ascii() + date.mark.normal)
+fn When.normal(self, run: Run) -> Text {
+  @text(date => date.digits(run).upper_ascii() + date.mark.normal)
 }
 
-fn When.earliest(self, era: Era, leeway: Days?) -> Int? {
+fn When.earliest(self, run: Run, leeway: Days?) -> Int? {
   match self {
-    :on(start) | :between(start, _) | :from(start) => (try start.limits(era, leeway)).0
+    :on(start) | :between(start, _) | :from(start) => (try start.limits(run, leeway)).0
     :until(_) => none
   }
 }
 
-fn When.latest(self, era: Era, leeway: Days?) -> Int? {
+fn When.latest(self, run: Run, leeway: Days?) -> Int? {
   match self {
-    :on(end) | :between(_, end) | :until(end) => (try end.limits(era, leeway)).1
+    :on(end) | :between(_, end) | :until(end) => (try end.limits(run, leeway)).1
     :from(_) => none
   }
 }
 
-fn is_before(a: When, b: When, era: Era, leeway: Days?) -> Bool {
-  a.latest(era, leeway) is some(latest)
-    and b.earliest(era, leeway) is some(earliest)
+fn When.reading_notes(self, quoted: Str, run: Run) -> List<Text> {
+  dates: List<(Str, Sample)> = match self {
+    :on(date) => [("", date)]
+    :between(start, end) => [("the start of ", start), ("the end of ", end)]
+    :from(start) => [("the start of ", start)]
+    :until(end) => [("the end of ", end)]
+  }
+
+  dates.filter_map(((which, date)) => {
+    reading = try single_reading(date.digits(run).upper_ascii())
+    "note: {which}{quoted} can only be \"{reading}{date.mark.normal}\""
+  })
+}
+
+fn is_before(a: When, b: When, run: Run, leeway: Days?) -> Bool {
+  a.latest(run, leeway) is some(latest)
+    and b.earliest(run, leeway) is some(earliest)
     and latest < earliest
 }
 
@@ -148,6 +219,7 @@ pub type Flaw =
   | long_year(LongYear, YearPrefix)
   | short_day(Month)
   | split_day(Month)
+  | blotted(BadBlot)
 
 pub type Month = Int where 1 <= it <= 12
 pub type Excess = Int where 1 <= it <= 3
@@ -173,6 +245,20 @@ pub table YearPrefix | written: Str {
   iso                | "+"
 }
 
+// Why each is refused with --any-digit. Without it, its X is misplaced.
+pub table BadBlot | written: Str  | kind: Str     | reason: Str {
+  month_13        | "185x-13"     | "impossible"  | "no month fits 13"
+  fifties         | "1850-5X"     | "impossible"  | "no month fits 5X"
+  twenties        | "1850-2X-04"  | "impossible"  | "no month fits 2X"
+  february        | "1850-02-3X"  | "impossible"  | "no month that fits 02 ever has a day 3X"
+  day_32          | "1850-XX-32"  | "impossible"  | "no month that fits XX ever has a day 32"
+  leap_day        | "-18X1-02-29" | "impossible"  | "29 February needs a Gregorian leap year, and none fits -18X1"
+  season          | "1850-4x"     | "unsupported" | "seasons aren't supported"
+}
+
+const misplaced_x = "X can only end a lone year (185X, 18XX), or be a whole month or day "
+  + "(1850-03-XX, 1850-XX-XX), unless you give --any-digit"
+
 // What the report says of a refused date.
 data Refusal { kind: Str, reason: Text }
 
@@ -182,8 +268,8 @@ const month_names: List<Text> = [
 ]
 
 // Returns the date's text, and why it's refused.
-fn Flaw.describe(self, era: Era) -> (Text, Refusal) {
-  year = era.first_year()
+fn Flaw.describe(self, run: Run) -> (Text, Refusal) {
+  year = run.era.first_year()
   yyyy = spell_year(year)
   (text, kind, reason): (Text, Str, Text) = match self {
     :day_zero(month) => ("{yyyy}-{month.zero_pad(2)}-00", "impossible", "there is no day 00")
@@ -204,7 +290,7 @@ fn Flaw.describe(self, era: Era) -> (Text, Refusal) {
     }
     :season(season) => ("{yyyy}-{season}", "unsupported", "seasons aren't supported")
     :time_of_day(offset, hour, clock) => {
-      day = Sample { offset, form: :day, mark: :sure }.digits(era)
+      day = Sample { offset, form: :day, mark: :sure, blots: :clean }.digits(run)
       time = "{clock.before_hour}{hour.zero_pad(2)}{clock.after_hour}"
       (day + time, "unsupported", "times of day aren't supported")
     }
@@ -220,6 +306,8 @@ fn Flaw.describe(self, era: Era) -> (Text, Refusal) {
       "malformed",
       "expected YYYY, YYYY-MM or YYYY-MM-DD, with X for unspecified digits",
     )
+    :blotted(date) if run.any_digit => (date.written, date.kind, date.reason)
+    :blotted(date) => (date.written, "unsupported", misplaced_x)
   }
 
   (text, Refusal { kind, reason })
@@ -234,38 +322,38 @@ pub type Place =
   | end_of(start: Sample?)
   | start_of_flawed(end: Flaw)
 
-pub fn Cell.written(self, era: Era) -> Text {
+pub fn Cell.written(self, run: Run) -> Text {
   match self {
-    :dated(when) => when.written(era)
+    :dated(when) => when.written(run)
     :blank(has_space) => if has_space { " " } else { "" }
     :flawed(flaw, mark, place) => {
-      date = "{mark.indent}{flaw.describe(era).0}{mark.written}"
+      date = "{mark.indent}{flaw.describe(run).0}{mark.written}"
       match place {
         :alone => date
-        :start_of(end) => "{date}/{end.map(sample => sample.written(era)) else ""}"
-        :end_of(start) => "{start.map(sample => sample.written(era)) else ".."}/{date}"
-        :start_of_flawed(end) => "{date}/{end.describe(era).0}"
+        :start_of(end) => "{date}/{end.map(sample => sample.written(run)) else ""}"
+        :end_of(start) => "{start.map(sample => sample.written(run)) else ".."}/{date}"
+        :start_of_flawed(end) => "{date}/{end.describe(run).0}"
       }
     }
   }
 }
 
-fn Cell.valid(self, era: Era, leeway: Days?) -> When? {
-  if self is :dated(when) and not is_before(when, when, era, leeway) { when } else { none }
+fn Cell.valid(self, run: Run, leeway: Days?) -> When? {
+  if self is :dated(when) and not is_before(when, when, run, leeway) { when } else { none }
 }
 
 // The cell as it should come back.
-pub fn Cell.normal(self, era: Era, leeway: Days?) -> Text {
-  if @valid(era, leeway) is some(when) { when.normal(era) } else { @written(era) }
+pub fn Cell.normal(self, run: Run, leeway: Days?) -> Text {
+  if @valid(run, leeway) is some(when) { when.normal(run) } else { @written(run) }
 }
 
-fn Cell.quoted(self, column: Str, era: Era, leeway: Days?) -> Text {
-  shown = @normal(era, leeway).replace("\t", "\u{fffd}").replace("\r\n", "\u{fffd}\u{fffd}")
+fn Cell.quoted(self, column: Str, run: Run, leeway: Days?) -> Text {
+  shown = @normal(run, leeway).replace("\t", "\u{fffd}").replace("\r\n", "\u{fffd}\u{fffd}")
   "{column} \"{shown}\""
 }
 
-fn Cell.remarks(self, column: Str, era: Era, leeway: Days?) -> List<Text> {
-  quoted = @quoted(column, era, leeway)
+fn Cell.remarks(self, column: Str, run: Run, leeway: Days?) -> List<Text> {
+  quoted = @quoted(column, run, leeway)
   match self {
     :blank(_) => ["note: {column} is blank, so the dates weren't compared"]
     :flawed(flaw, _, place) => {
@@ -273,29 +361,29 @@ fn Cell.remarks(self, column: Str, era: Era, leeway: Days?) -> List<Text> {
       if place is :start_of_flawed(end) { flaws.push(end) }
       var lines = List<Text>()
       for found in flaws {
-        (_, refusal) = found.describe(era)
+        (_, refusal) = found.describe(run)
         lines.push_unique("{refusal.kind}: {quoted}: {refusal.reason}")
       }
 
       lines
     }
-    :dated(when) if is_before(when, when, era, leeway) => [
+    :dated(when) if is_before(when, when, run, leeway) => [
       "impossible: {quoted}: the interval ends before it starts",
     ]
-    :dated(when) if leeway is none and is_before(when, when, era, 0) => [
-      "note: give --leeway to decide whether {quoted} ends before it starts",
-    ]
-    :dated(_) => []
+    :dated(when) if leeway is none and is_before(when, when, run, 0) => when.reading_notes(
+      quoted, run,
+    ) + ["note: give --leeway to decide whether {quoted} ends before it starts"]
+    :dated(when) => when.reading_notes(quoted, run)
   }
 }
 
-fn order_remark(death: Cell, burial: Cell, era: Era, leeway: Days?) -> Text? {
-  (died, buried) = (try death.valid(era, leeway), try burial.valid(era, leeway))
-  quoted_death = death.quoted("death", era, leeway)
-  quoted_burial = burial.quoted("burial", era, leeway)
-  if is_before(buried, died, era, leeway) {
+fn order_remark(death: Cell, burial: Cell, run: Run, leeway: Days?) -> Text? {
+  (died, buried) = (try death.valid(run, leeway), try burial.valid(run, leeway))
+  quoted_death = death.quoted("death", run, leeway)
+  quoted_burial = burial.quoted("burial", run, leeway)
+  if is_before(buried, died, run, leeway) {
     "conflict: {quoted_burial} is before {quoted_death}"
-  } else if leeway is none and is_before(buried, died, era, 0) {
+  } else if leeway is none and is_before(buried, died, run, 0) {
     "note: give --leeway to decide the order of {quoted_death} and {quoted_burial}"
   } else {
     none
@@ -303,31 +391,35 @@ fn order_remark(death: Cell, burial: Cell, era: Era, leeway: Days?) -> Text? {
 }
 
 // The report's lines about one entry, without their line number.
-pub fn remarks(death: Cell, burial: Cell, era: Era, leeway: Days?) -> List<Text> {
-  var lines = death.remarks("death", era, leeway) + burial.remarks("burial", era, leeway)
-  if order_remark(death, burial, era, leeway) is some(line) { lines.push(line) }
+pub fn remarks(death: Cell, burial: Cell, run: Run, leeway: Days?) -> List<Text> {
+  var lines = death.remarks("death", run, leeway) + burial.remarks("burial", run, leeway)
+  if order_remark(death, burial, run, leeway) is some(line) { lines.push(line) }
   lines
 }
 
-fn expect_as_modeled(death: Cell, burial: Cell, era: Era, leeway: Days?) {
+fn expect_as_modeled(death: Cell, burial: Cell, run: Run, leeway: Days?) {
   header = "death,burial,name\n"
-  checked =
-    register.check("{header}\"{death.written(era)}\",\"{burial.written(era)}\",Bell", leeway)
+  x_rule: XRule = if run.any_digit { :any_digit } else { :level_1 }
+  checked = register.check(
+    "{header}\"{death.written(run)}\",\"{burial.written(run)}\",Bell",
+    leeway,
+    x_rule,
+  )
   report_lines = report.write(checked).lines().map(line => copy line)
 
   expect checked.normalized
-    == "{header}\"{death.normal(era, leeway)}\",\"{burial.normal(era, leeway)}\",Bell"
+    == "{header}\"{death.normal(run, leeway)}\",\"{burial.normal(run, leeway)}\",Bell"
   expect report_lines[..report_lines.size - 1]
-    == remarks(death, burial, era, leeway).map(remark => "line 2: {remark}")
+    == remarks(death, burial, run, leeway).map(remark => "line 2: {remark}")
 }
 
 test "real dates are checked as the model says" (
   death: When,
   burial: When,
-  era: Era,
+  run: Run,
   leeway: Days?,
 ) {
-  expect_as_modeled(:dated(death), :dated(burial), era, leeway)
+  expect_as_modeled(:dated(death), :dated(burial), run, leeway)
 }
 
 test "a flawed date is left as written, and reported with its reason" (
@@ -335,29 +427,30 @@ test "a flawed date is left as written, and reported with its reason" (
   mark: Mark,
   place: Place,
   other: Cell,
-  era: Era,
+  run: Run,
   leeway: Days?,
 ) {
-  expect_as_modeled(:flawed(flaw, mark, place), other, era, leeway)
-  expect_as_modeled(other, :flawed(flaw, mark, place), era, leeway)
+  expect_as_modeled(:flawed(flaw, mark, place), other, run, leeway)
+  expect_as_modeled(other, :flawed(flaw, mark, place), run, leeway)
 }
 
 test "two flawed ends are each reported, and the same reason just once" (
   start: Flaw,
   end: Flaw,
   mark: Mark,
-  era: Era,
+  run: Run,
 ) {
   expect_as_modeled(
     :flawed(start, mark, :start_of_flawed(end)),
     :flawed(end, mark, :start_of_flawed(end)),
-    era,
+    run,
     none,
   )
 }
 
 test "the day after each month's last is impossible, in common, leap and century years" {
   era = Era.year(each(1850, 1852, 1900, 2000, 0, -100, -400, 9999))
+  run = Run { era, any_digit: each(false, true) }
   flaw = Flaw.past_month_end(each(1..=12), 1)
-  expect_as_modeled(:flawed(flaw, :sure, :alone), :blank(false), era, none)
+  expect_as_modeled(:flawed(flaw, :sure, :alone), :blank(false), run, none)
 }

@@ -1,7 +1,7 @@
 // Models a whole register: the file, and all that the command should print for it. It writes the
 // CSV by hand, and leaves each entry's dates to the model in model.tests.
 import server/scenarios { CommandResult }
-import ./model { Cell, Days, Era, When }
+import ./model { Cell, Days, Run, When }
 
 // A cell in a column that isn't a date, as it stands in the file.
 pub table Other     | written: Str {
@@ -78,14 +78,14 @@ fn Layout.arrange(self, death: Str, burial: Str, others: [Other]) -> List<Text> 
   cells
 }
 
-fn Line.text(self, layout: Layout, spell: fn(Cell) -> Text, era: Era) -> Text {
+fn Line.text(self, layout: Layout, spell: fn(Cell) -> Text, run: Run) -> Text {
   match @row {
-    :dated(death, burial) => @entry_text(:dated(death), :dated(burial), layout, spell, era)
-    :mixed(death, burial) => @entry_text(death, burial, layout, spell, era)
-    :extra_cell(cell) => @entry_text(cell, cell, layout, same => same.written(era), era) + ",x"
+    :dated(death, burial) => @entry_text(:dated(death), :dated(burial), layout, spell, run)
+    :mixed(death, burial) => @entry_text(death, burial, layout, spell, run)
+    :extra_cell(cell) => @entry_text(cell, cell, layout, same => same.written(run), run) + ",x"
     :one_cell => "185x"
     :suspected(cell, suspect, column) => {
-      date = "\"{cell.written(era)}\""
+      date = "\"{cell.written(run)}\""
       var cells = layout.arrange(date, date, @others)
       if column < cells.size {
         cells[column] = suspect.written
@@ -106,28 +106,28 @@ fn Line.entry_text(
   burial: Cell,
   layout: Layout,
   spell: fn(Cell) -> Text,
-  era: Era,
+  run: Run,
 ) -> Text {
   cells = [death, burial].map(cell => {
-    if @quotes_dates or cell.written(era).has('\n') { "\"{spell(cell)}\"" } else { spell(cell) }
+    if @quotes_dates or cell.written(run).has('\n') { "\"{spell(cell)}\"" } else { spell(cell) }
   })
 
   layout.arrange(cells[0], cells[1], @others).join(",")
 }
 
 // The report's lines about this row, which starts on line `first`, or none if it isn't an entry.
-fn Line.remarks(self, first: Int, layout: Layout, era: Era, leeway: Days?) -> List<Text>? {
+fn Line.remarks(self, first: Int, layout: Layout, run: Run, leeway: Days?) -> List<Text>? {
   unchecked = "where the header has {layout.width()}, so the entry wasn't checked"
   match @row {
     :blank(_) => none
     :mixed(:blank(_), :blank(_)) if @others[..layout.width() - 2].all(other => other == :empty) =>
       none
-    :dated(death, burial) => model.remarks(:dated(death), :dated(burial), era, leeway)
-    :mixed(death, burial) => model.remarks(death, burial, era, leeway)
+    :dated(death, burial) => model.remarks(:dated(death), :dated(burial), run, leeway)
+    :mixed(death, burial) => model.remarks(death, burial, run, leeway)
     :extra_cell(_) => ["malformed: {layout.width() + 1} cells {unchecked}"]
     :one_cell => ["malformed: 1 cell {unchecked}"]
     :suspected(_, _, _) => {
-      last = first + @text(layout, cell => cell.written(era), era).count("\n")
+      last = first + @text(layout, cell => cell.written(run), run).count("\n")
       [ditto_remark(first, last)]
     }
   }
@@ -141,7 +141,7 @@ pub fn ditto_remark(first: Int, last: Int) -> Text {
 }
 
 // Returns the file, and what the command should make of it.
-pub fn Register.predict(self, era: Era, leeway: Days?) -> (Text, CommandResult) {
+pub fn Register.predict(self, run: Run, leeway: Days?) -> (Text, CommandResult) {
   var header: Text = if @has_bom { "\u{feff}" } else { "" }
   for (row, end) in @above_header { header.add(row.written + end.written) }
   header.add("{@layout.arrange("death", " Burial", @headings).join(",")}\n")
@@ -149,7 +149,7 @@ pub fn Register.predict(self, era: Era, leeway: Days?) -> (Text, CommandResult) 
   var input = header, stdout = header, stderr = "", entries = 0, kinds = List<Text>()
   for at, line in @lines {
     number = input.count("\n") + 1
-    if line.remarks(number, @layout, era, leeway) is some(remarks) {
+    if line.remarks(number, @layout, run, leeway) is some(remarks) {
       entries += 1
       for remark in remarks {
         stderr.add("line {number}: {remark}\n")
@@ -158,8 +158,8 @@ pub fn Register.predict(self, era: Era, leeway: Days?) -> (Text, CommandResult) 
     }
 
     end = if at + 1 < @lines.size or @ends_last_line { line.end.written } else { "" }
-    input.add(line.text(@layout, cell => cell.written(era), era) + end)
-    stdout.add(line.text(@layout, cell => cell.normal(era, leeway), era) + end)
+    input.add(line.text(@layout, cell => cell.written(run), run) + end)
+    stdout.add(line.text(@layout, cell => cell.normal(run, leeway), run) + end)
   }
 
   conflicts = kinds.count(kind => kind == "conflict")
