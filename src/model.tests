@@ -1,6 +1,7 @@
 // Compares the program with a slow model, which is written from the spec and shares none of its
 // code, nor its calendar. The model finds a date's possible days by writing out days and years, and
 // trying each against the date's digits.
+import ./date { Date }
 import ./period { XRule }
 import ./register
 import ./report
@@ -453,4 +454,66 @@ test "the day after each month's last is impossible, in common, leap and century
   run = Run { era, any_digit: each(false, true) }
   flaw = Flaw.past_month_end(each(1..=12), 1)
   expect_as_modeled(:flawed(flaw, :sure, :alone), :blank(false), run, none)
+}
+
+// Each way to write two digits, from 00 to XX.
+fn all_pairs() -> List<Text> {
+  var pairs = List<Text>()
+  for tens in "0123456789X".chars {
+    for ones in "0123456789X".chars { pairs.push("{tens}{ones}") }
+  }
+
+  pairs
+}
+
+// Why no real day fits a date that needs --any-digit.
+fn why_no_day_fits(pattern: Str) -> Text {
+  (year, month, day) =
+    (pattern[..pattern.size - 6], pattern.last_bytes(5)[..2], pattern.last_bytes(2))
+  if not has_day("XXXX-{month}", 2000) { return "no month fits {month}" }
+  if not has_day("XXXX-{month}-{day}", 2000) {
+    return "no month that fits {month} ever has a day {day}"
+  }
+
+  "29 February needs a Gregorian leap year, and none fits {year}"
+}
+
+// `days` has all the real days that fit, in order.
+fn expect_read_as(pattern: Str, days: [Text]) {
+  date = Date.read(pattern, :any_digit) catch problem {
+    expect days.is_empty() and problem is :impossible(_)
+    if pattern.has('X') and not pattern.ends_with("XX") {
+      expect problem.reason() == why_no_day_fits(pattern)
+    }
+
+    return
+  }
+
+  expect "{date.period.first}" == days[0] and "{date.period.last}" == days[days.size - 1]
+  expect date.single_reading(pattern)
+    == if pattern.has('X') and days.size == 1 { days[0] } else { none }
+}
+
+test "every way to write a month and a day is read as the real days that fit" {
+  year = each("1850", "1852", "18X1", "-000X")
+  real_days = years_that_fit(year).flat_map(number => days_of(number))
+  for month in all_pairs() {
+    in_month = real_days.filter(real => fits("{year}-{month}", real))
+    for day in all_pairs() {
+      pattern = "{year}-{month}-{day}"
+      expect_read_as(pattern, in_month.filter(real => fits(pattern, real)))
+    }
+  }
+}
+
+test "every way to write the year of a 29 February is read as the leap years that fit" {
+  sign = each("", "-")
+  for century in all_pairs() {
+    for ending in all_pairs() {
+      pattern = "{sign}{century}{ending}-02-29"
+      if pattern.starts_with("-0000") { continue }
+      leap_years = years_that_fit(pattern).filter(year => month_lengths(year)[1] == 29)
+      expect_read_as(pattern, leap_years.map(year => "{spell_year(year)}-02-29"))
+    }
+  }
 }
