@@ -31,17 +31,16 @@ pub fn Date.read(text: Str, x_rule: XRule = :level_1) -> Date fails Problem {
 // If the date has Xs that can be filled in just one way, this is that way, with its mark. `text` is
 // what the date was read from.
 pub fn Date.single_reading(self, text: Str) -> Text? {
-  if not text.has('X') { return none }
-  unmarked = if @is_doubtful { text[..text.size - 1] } else { text }
   (first, last) = (@period.first, @period.last)
+  size = text.size - Int(@is_doubtful)
+  width = size - Int(first.year < 0)
 
   // Two readings would put the first and last days apart, in a field that was written.
-  fields = unmarked.trim_prefix("-").count("-") + 1
   is_single = first.year == last.year
-    and (fields < 2 or first.month == last.month)
-    and (fields < 3 or first.day == last.day)
+    and (width < "YYYY-MM".size or first.month == last.month)
+    and (width < "YYYY-MM-DD".size or first.day == last.day)
 
-  if is_single { "{first}".first_bytes(unmarked.size) + text[unmarked.size..] } else { none }
+  if is_single and text.has('X') { "{first}"[..size] + text[size..] } else { none }
 }
 
 // The text is the date's period, followed by one mark if the date is doubtful.

@@ -33,7 +33,7 @@ pub fn Entry.check(
 ) -> (Entry, List<Finding>) {
   claim result.0.death == Cell.read(death, leeway, x_rule)
     and result.0.burial == Cell.read(burial, leeway, x_rule)
-  claim result.1 == result.0.findings(leeway)
+  claim result.1 == result.0.findings(leeway, x_rule)
 
   // Two valid cells are flagged by the spec's rule, and no others are.
   spec is_flagged = result.1.has(:burial_before_death)
@@ -66,7 +66,7 @@ pub fn Entry.check(
     burial: Cell.read(burial, leeway, x_rule),
   }
 
-  findings = entry.findings(leeway)
+  findings = entry.findings(leeway, x_rule)
 
   proof each_date_is_reported(
     findings,
@@ -129,25 +129,32 @@ pub fn Entry.cell(self, event: Event) -> read Cell {
   }
 }
 
-fn Entry.findings(self, leeway: Leeway?) -> List<Finding> {
+fn Entry.findings(self, leeway: Leeway?, x_rule: XRule) -> List<Finding> {
   claim result.has(:burial_before_death) == is_buried_before_death(self, leeway)
   claim every problem: Problem {
     result.has(:refused(:death, problem)) == @death.has_problem(problem)
       and result.has(:refused(:burial, problem)) == @burial.has_problem(problem)
   }
 
-  var findings = @death.findings(:death, leeway) + @burial.findings(:burial, leeway)
+  var findings = @death.findings(:death, leeway, x_rule) + @burial.findings(:burial, leeway, x_rule)
   if @order_finding(leeway) is some(finding) { findings.push(finding) }
   findings
 }
 
-fn Cell.findings(self, event: Event, leeway: Leeway?) -> List<Finding> {
+fn Cell.findings(self, event: Event, leeway: Leeway?, x_rule: XRule) -> List<Finding> {
   match @reading {
     :blank => [:blank(event)]
     :refused(problems) => problems.map(problem => Finding.refused(event, problem))
     :valid(span) => {
-      var notes = span.single_readings(@text)
-        .map(((part, reading)) => Finding.single_reading(event, part, reading))
+      var notes = List<Finding>()
+
+      // Level 1's Xs always have several readings, so don't spend time looking.
+      if x_rule is :any_digit {
+        for (part, reading) in span.single_readings(@text) {
+          notes.push(:single_reading(event, part, reading))
+        }
+      }
+
       if span.needs_leeway(leeway) { notes.push(:interval_needs_leeway(event)) }
       notes
     }

@@ -19,14 +19,13 @@ pub fn Pair.read(tens: u8, ones: u8) -> Pair? {
   Pair { tens: try Numeral.of(tens), ones: try Numeral.of(ones) }
 }
 
-// The first or last wanted number of those that fit.
-pub fn Pair.find(self, end: End, is_wanted: fn(TwoDigits) -> Bool) -> TwoDigits? {
-  (lowest, highest) = (@filled_with('0'), @filled_with('9'))
-  step = if @ones == 'X' { 1 } else { 10 }
+// The first or last wanted number of those that fit, up to `limit`.
+pub fn Pair.find(self, end: End, limit: TwoDigits, is_wanted: fn(TwoDigits) -> Bool) -> TwoDigits? {
+  (lowest, highest) = (@filled_with('0'), min(@filled_with('9'), limit))
   var number: Int = if end is :first { lowest } else { highest }
   while lowest <= number <= highest {
-    if is_wanted(number) { return number }
-    number += if end is :first { step } else { -step }
+    if (@ones == 'X' or number % 10 == @ones - '0') and is_wanted(number) { return number }
+    number += if end is :first { 1 } else { -1 }
   }
 
   none

@@ -39,31 +39,32 @@ pub fn Pattern.find_day(self, end: End) -> Day? {
 
 // Why `find_day` found nothing.
 pub fn Pattern.why_impossible(self) -> Impossible {
-  if @month.find(:first, month => 1 <= month <= 12) is none { return :no_month_fits(@month) }
+  if @month.find(:first, 12, month => month >= 1) is none { return :no_month_fits(@month) }
   if @find_day_in(leap_year, :first) is none { return :no_day_fits(@month, @day) }
   :no_leap_year_fits(@is_negative, @century, @ending)
 }
 
 // Only the month and the day have to fit.
 fn Pattern.find_day_in(self, year: Year, end: End) -> Day? {
-  lowest_day = try @day.find(:first, day => day >= 1)
-  month = try @month.find(end, n => 1 <= n <= 12 and lowest_day <= time.days_in_month(year, n))
+  lowest_day = try @day.find(:first, 31, day => day >= 1)
+  month = try @month.find(end, 12, n => n >= 1 and lowest_day <= time.days_in_month(year, n))
   length = time.days_in_month(year, month)
-  Day { year, month, day: try @day.find(end, day => 1 <= day <= length) }
+  Day { year, month, day: try @day.find(end, length, day => day >= 1) }
 }
 
 fn Pattern.find_year(self, end: End, must_leap: Bool) -> Year? {
   // This saves trying each of the thousand years of XXX1.
-  if must_leap and @ending.find(:first, ending => ending % 4 == 0) is none { return none }
+  if must_leap and @ending.find(:first, 99, ending => ending % 4 == 0) is none { return none }
 
   // Behind a minus sign, the highest digits are the earliest year.
   digits_end = if @is_negative { end.opposite() } else { end }
-  century = try @century.find(digits_end, n => @find_ending(n, digits_end, must_leap) is not none)
+  century =
+    try @century.find(digits_end, 99, n => @find_ending(n, digits_end, must_leap) is not none)
   @year_of(century, try @find_ending(century, digits_end, must_leap))
 }
 
 fn Pattern.find_ending(self, century: TwoDigits, end: End, must_leap: Bool) -> TwoDigits? {
-  @ending.find(end, ending => {
+  @ending.find(end, 99, ending => {
     year = @year_of(century, ending)
     (year < 0) == @is_negative and (not must_leap or time.days_in_month(year, 2) == 29)
   })

@@ -10,9 +10,12 @@ pub data Checked { normalized: Text, entry_count: Int, remarks: List<Remark> }
 pub data Remark { line: Int, topic: Topic }
 
 pub type Topic =
-  | dates(Entry, Finding)
+  | dates(Cells, Finding)
   | cell_count(found: Int, expected: Int)
   | suspected_ditto(last_line: Int)
+
+// An entry's two dates, as they come back. There may be millions of remarks, so they keep no more.
+pub data Cells { death: Text, burial: Text }
 
 // Why the file as a whole can't be checked.
 pub type Unreadable =
@@ -55,8 +58,9 @@ fn check_text(text: Str, leeway: Leeway?, x_rule: XRule) -> Checked {
     }
 
     (entry, findings) = Entry.check(rows.row[death_column], rows.row[burial_column], leeway, x_rule)
-    for finding in findings {
-      remarks.push(Remark { line: rows.line, topic: :dates(entry, finding) })
+    for finding in take findings {
+      cells = Cells { death: entry.death.text, burial: entry.burial.text }
+      remarks.push(Remark { line: rows.line, topic: :dates(cells, finding) })
     }
 
     for (column, event) in [(death_column, Event.death), (burial_column, Event.burial)] {

@@ -1,7 +1,7 @@
 // The report's wording: a line for each remark, and then a summary.
 import printf
-import ./entry { Entry, Event, Finding }
-import ./register { Checked, Remark, Unreadable }
+import ./entry { Event, Finding }
+import ./register { Cells, Checked, Remark, Unreadable }
 
 // Each line names its kind, so that the report can be searched. A note is about something
 // that couldn't be checked or is worth a second look, and needn't be a mistake.
@@ -50,7 +50,7 @@ fn describe(remark: Remark) -> Text {
   match remark.topic {
     :cell_count(found, expected) => "{found.with_noun("cell", "cells")} where the header has {expected}, so the entry wasn't checked"
     :suspected_ditto(last_line) => "{ditto_joins(remark.line, last_line)} into one entry, so those lines weren't checked. {ditto_advice}"
-    :dates(entry, finding) => describe_finding(entry, finding)
+    :dates(cells, finding) => describe_finding(cells, finding)
   }
 }
 
@@ -60,25 +60,26 @@ fn ditto_joins(line: Int, last_line: Int) -> Text {
   "a suspected ditto mark (\") joins lines {line} to {last_line}"
 }
 
-fn describe_finding(entry: Entry, finding: Finding) -> Text {
+fn describe_finding(cells: Cells, finding: Finding) -> Text {
   match finding {
     :blank(event) => "{event.name} is blank, so the dates weren't compared"
-    :refused(event, problem) => "{quote(entry, event)}: {problem.reason()}"
+    :refused(event, problem) => "{quote(cells, event)}: {problem.reason()}"
     :single_reading(event, part, reading) => {
       which: Text = if part is :whole { "" } else { "the {part.name} of " }
-      "{which}{quote(entry, event)} can only be \"{reading}\""
+      "{which}{quote(cells, event)} can only be \"{reading}\""
     }
     :interval_needs_leeway(event) =>
-      "give --leeway to decide whether {quote(entry, event)} ends before it starts"
+      "give --leeway to decide whether {quote(cells, event)} ends before it starts"
     :order_needs_leeway =>
-      "give --leeway to decide the order of {quote(entry, :death)} and {quote(entry, :burial)}"
-    :burial_before_death => "{quote(entry, :burial)} is before {quote(entry, :death)}"
+      "give --leeway to decide the order of {quote(cells, :death)} and {quote(cells, :burial)}"
+    :burial_before_death => "{quote(cells, :burial)} is before {quote(cells, :death)}"
   }
 }
 
 // A cell may hold a line break or a terminal's escape code, and neither may reach the report.
-fn quote(entry: Entry, event: Event) -> Text {
-  "{event.name} \"{printf.replace_control_chars(entry.cell(event).text)}\""
+fn quote(cells: Cells, event: Event) -> Text {
+  text = if event is :death { cells.death } else { cells.burial }
+  "{event.name} \"{printf.replace_control_chars(text)}\""
 }
 
 pub fn describe_unreadable(unreadable: Unreadable) -> Text {

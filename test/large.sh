@@ -1,5 +1,5 @@
 #!/bin/sh
-# Runs a register of a million entries, and one with a huge cell, through the built program.
+# Runs registers of a million entries, and one with a huge cell, through the built program.
 set -eu
 
 # Prints the register, with each death spelled as $1. Every fourth burial is too early, and every
@@ -40,3 +40,21 @@ test "$code" = 1
 cmp in out
 grep -q '^line 2: malformed: .*ditto.* lines 2 to 1000001 ' err
 test "$(tail -n 1 err)" = '1 entry: 0 burials before death, 1 other problem, 0 notes'
+
+# With --any-digit, the dates that take the longest search or give the most notes.
+blotted_register() {
+  awk 'BEGIN {
+    split("XXX1-02-29 XXXX-XX-31 XXXX-02-29 1850-11-3X/1850-X2-31", deaths, " ")
+    split("XX01-02-29/XXXX-XX-32 -XXXX-XX-X1 XXXX-XX-XX 1850-X3/1850-X4", burials, " ")
+    print "death,burial"
+    for (i = 0; i < 1000000; i++) print deaths[i % 4 + 1] "," burials[i % 4 + 1]
+  }'
+}
+
+blotted_register > in
+code=0
+"$PROGRAM" --any-digit in > out 2> err || code=$?
+test "$code" = 1
+cmp in out
+test "$(tail -n 1 err)" = \
+  '1,000,000 entries: 500,000 burials before death, 750,000 other problems, 1,000,000 notes'
