@@ -1,4 +1,5 @@
 // One EDTF date with its mark of doubt, read from its normal spelling.
+import ./calendar { Day }
 import ./diagnosis
 import ./period { Period, XRule }
 import ./problem { Problem }
@@ -31,6 +32,25 @@ pub fn Date.read(text: Str, x_rule: XRule = :level_1) -> Date fails Problem {
 // If the date has Xs that can be filled in just one way, this is that way, with its mark. `text` is
 // what the date was read from.
 pub fn Date.single_reading(self, text: Str) -> Text? {
+  spec unmarked = without_mark(text.bytes)
+
+  // There's a reading just when there's an X, and all the days that agree fill it in the same way.
+  claim if @is_written_as(text.bytes, :any_digit) {
+    (result is not none)
+      == (text.has('X') and every day: Day {
+        if period.agrees(unmarked, day) {
+          period.is_same_as_far_as_written(unmarked, day, @period.first)
+        }
+      })
+  }
+
+  // So the option adds no note to a date that level 1 allows.
+  claim if @is_written_as(text.bytes, :level_1) { result is none }
+
+  proof if @is_written_as(text.bytes, :level_1) and text.has('X') {
+    period.level_1_has_several_readings(unmarked, @period)
+  }
+
   (first, last) = (@period.first, @period.last)
   size = text.size - Int(@is_doubtful)
   width = size - Int(first.year < 0)
@@ -65,6 +85,16 @@ pub proof fn what_is_left_out_or_impossible_is_no_date(text: [u8], date: Date, x
     or period.is_impossible(without_mark(text), x_rule)
 
   claim not date.is_written_as(text, x_rule)
+}
+
+// A date that level 1 allows is read, or is impossible, just the same with X in any digit.
+pub proof fn any_digit_leaves_level_1_alone(text: Str) {
+  spec date = period.unsigned(without_mark(text.bytes))
+
+  require period.has_level_1_form(date) or not period.has_any_digit_form(date)
+
+  claim if Date.read(text, :level_1) returns found { Date.read(text, :any_digit) == found }
+  claim if Date.read(text, :level_1) fails problem { Date.read(text, :any_digit) fails problem }
 }
 
 pub spec fn is_marked(text: [u8]) -> Bool {

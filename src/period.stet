@@ -153,6 +153,15 @@ pub spec fn agrees(text: [u8], day: Day) -> Bool {
     and allows(date, 9, day.day % 10)
 }
 
+// The two days would be written alike, if they were cut off where the text is.
+pub spec fn is_same_as_far_as_written(text: [u8], a: Day, b: Day) -> Bool {
+  match unsigned(text).size {
+    4 => a.year == b.year
+    7 => a.year == b.year and a.month == b.month
+    else => a == b
+  }
+}
+
 spec fn allows(date: [u8], at: Size, value: Int) -> Bool {
   at >= date.size or date[at] == 'X' or Int(date[at]) == Int('0') + value
 }
@@ -186,5 +195,28 @@ pub spec fn has_form(date: [u8], form: [u8]) -> Bool {
       '#' => '0' <= date[i] <= '9' or date[i] == 'X'
       else => date[i] == form[i]
     }
+  }
+}
+
+pub proof fn level_1_has_several_readings(text: [u8], period: Period) {
+  require period.is_written_as(text, :level_1), text.has('X')
+
+  claim not is_same_as_far_as_written(text, period.last, period.first)
+
+  // Each of these forms ends in an X, which could be a 1 or a 2.
+  (year, month) = (period.first.year, period.first.month)
+  size = unsigned(text).size
+  prove unsigned(text)[size - 1] == 'X'
+  if size == 4 {
+    decade = year / 10 * 10
+    sign = if year < 0 { -1 } else { 1 }
+    prove agrees(text, Day { year: decade + sign, month: 1, day: 1 })
+    prove agrees(text, Day { year: decade + 2 * sign, month: 1, day: 1 })
+  } else if size == 7 {
+    prove agrees(text, Day { year, month: 1, day: 1 })
+    prove agrees(text, Day { year, month: 2, day: 1 })
+  } else {
+    prove agrees(text, Day { year, month, day: 1 })
+    prove agrees(text, Day { year, month, day: 2 })
   }
 }
