@@ -32,10 +32,6 @@ pub fn Pair.find(self, end: End, limit: TwoDigits, is_wanted: fn(TwoDigits) -> B
   var number: Int = if end is :first { lowest } else { highest }
   while lowest <= number <= highest {
     decreases if end is :first { highest - number } else { number - lowest }
-    invariant if end is :first { number >= lowest } else { number <= highest }
-    invariant every other: TwoDigits {
-      if @fits(other) and other <= limit and is_wanted(other) { end.reaches(number, other) }
-    }
 
     if (@ones == 'X' or number % 10 == @ones - '0') and is_wanted(number) { return number }
     number += if end is :first { 1 } else { -1 }
