@@ -94,26 +94,34 @@ The rule has two limits:
 The proofs about dates start from the text of an entry's two cells and the leeway. They stop at the
 two cells that come back and the list of what was found. They say nothing of an entry that isn't
 checked, because it has a suspected ditto or the wrong number of cells. For any two cells and
-any leeway, it's proved that:
+any leeway, with or without `--any-digit`, it's proved that:
 - A valid date is normalized just as described above. It keeps exactly the digits and Xs that were
   written, no digits are joined up, no mark is moved out of the middle of a date, and each end of an
   interval keeps its uncertainty and its approximation. Any other cell keeps its text.
 - A date such as `1850-03-XX` is read as exactly the days of the Gregorian calendar that agree with
-  its digits, and each end of an interval is read from its own side of the slash.
+  its digits. One such as `1850-XX-04` runs from the first day that agrees to the last. Each end of
+  an interval is read from its own side of the slash.
 - A cell is accepted exactly when it has one of the forms above, its dates are real, and it doesn't
-  definitely end before it starts.
+  definitely end before it starts. Level 2's Xs are among those forms only with `--any-digit`.
 - An entry is flagged exactly when both cells are accepted, and the burial's latest possible day is
   before the death's earliest. The two dates that are compared are the death's start and the
   burial's end. It's never flagged if some days that fit their digits are in order, or if no leeway
   is given and one of them has a mark. If two dates could be in order under one leeway, they could
   under any larger one.
-- Seasons (`1850-21` to `1850-41`), times of day (`1850-03-04T10…`) and long years (`Y170000002`,
-  or five digits or more) are refused as unsupported, each under its own name.
+- Seasons (`1850-21` to `1850-41`, `185X-21`, and with `--any-digit`, `1850-2X` to `1850-4X`), times
+  of day (`1850-03-04T10…`) and long years (`Y170000002`, or five digits or more) are refused as
+  unsupported, each under its own name.
 - Of the rest, a date is called impossible exactly when it has one of the forms above and no day
   agrees with it, apart from the year `-0000`. The only other thing that's called impossible is an
   interval that runs backward.
 - Each of those impossible or unsupported dates is found, whatever is wrong with the other cell or
   with the other end of its interval. But a cell with two slashes or more is just called malformed.
+
+Two more things are proved of one date at a time, and only tested of a whole register:
+- Unless it has an X where only level 2 allows one, `--any-digit` doesn't change the days that it's
+  read as, or the reason why it's refused.
+- It's found to have a single reading exactly when it has an X and all the days that agree with it
+  fill that in the same way. A date of level 1 never has one.
 
 It's also proved that once a register has been checked, the exit code is 0 or 1 only if writing the
 register and writing the report both succeeded.
@@ -127,9 +135,10 @@ registers with a slow model:
 - which reason an impossible date is given, such as a month that doesn't exist or a day past its end
 - the report: that each finding gets its line, with the right line number and wording, and the
   summary and the choice of exit code
-- the notes, about blank dates and about leeway that wasn't given
-- the other reasons for a refusal, such as level 2's forms, a season in a year with X, a time after
-  a space, and what's malformed
+- the notes, about blank dates, leeway that wasn't given and single readings, and the reading that
+  such a note gives
+- the other reasons for a refusal, such as level 2's forms, a time after a space or after a date
+  with X, and what's malformed
 
 It isn't proved that the program never panics. The tests also try it on damaged input.
 
