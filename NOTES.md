@@ -1,7 +1,9 @@
 # Notes
 
 ## Open questions about the spec
-None.
+- With `--within` and no `--leeway`, should an entry that's late as written, but for a mark, get a
+  note that asks for a leeway, as a doubtful conflict does? By rule 2 it isn't late, and the ticket
+  names no note. So for now a death on `1850-03-04?` with a burial on `1950-03-07` gets no line.
 
 ## Rules that must always hold
 1. A burial is flagged exactly when its latest possible day is before the earliest possible day of
@@ -22,9 +24,14 @@ None.
    its Xs would put it in order.
 10. Every X comes back as an X, even when only one digit could stand there.
 11. `--any-digit` changes nothing for a register whose Xs all stand where they may without it.
+12. With `--within DAYS`, an entry is late exactly when the burial's earliest possible day is more
+    than DAYS days after the death's latest possible day. If it could be in time, it's never late.
+13. No entry is both late and a conflict, and `--within` never adds or removes a conflict.
+14. `--within` never changes the normalized register.
+15. Without `--within`, no entry is late, and the output, report and exit code owe nothing to it.
 
-Rules 1, 4, 5 and 9 are about entries whose dates can be told apart. One with a suspected ditto, or
-with more or fewer cells than the header, is reported for that alone, and is neither checked nor
+Rules 1, 4, 5, 9 and 12 are about entries whose dates can be told apart. One with a suspected ditto,
+or with more or fewer cells than the header, is reported for that alone, and is neither checked nor
 changed.
 
 ## Other rules that a user would notice
@@ -56,7 +63,13 @@ changed.
 - A missing leading zero is reported, and never added, since the `1` of `1850-03-1` may be what is
   left of `12`.
 - A blank date gets a note, and isn't a problem. An entry with a blank or refused date isn't
-  checked for a conflict.
+  checked for a conflict, or for a late burial.
+- A late burial is judged by the end of the death's interval and the start of the burial's. If
+  either is open or unknown, or has a mark and no leeway was given, the entry is never late. Leeway
+  widens a marked date just as it does for a conflict.
+- A late entry's line comes after its other lines, and counts as one other problem. It gives DAYS in
+  plain digits, as in `1000 days`.
+- The DAYS of `--within`, like that of `--leeway`, is a bad command line if it's 2^63 or more.
 - An interval is impossible if its end definitely precedes its start, by the same rule as a
   conflict. If that depends on a leeway that wasn't given, it's accepted with a note.
 - An interval needs a date at one end at least, so `../..` is malformed.
