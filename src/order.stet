@@ -1,9 +1,11 @@
-// Decides whether one date definitely comes before another.
+// Decides whether one date definitely comes before another, and by how much.
 import ./calendar { Day, is_before }
 import ./date { Date }
 
 // How many days a doubtful date may be off by, in either direction.
 pub type Leeway = Int where it >= 0
+
+pub type DayCount = Int where it >= 0
 
 // With no leeway given, a doubtful date could be any day at all.
 pub fn definitely_precedes(a: Date, b: Date, leeway: Leeway?) -> Bool {
@@ -11,11 +13,16 @@ pub fn definitely_precedes(a: Date, b: Date, leeway: Leeway?) -> Bool {
     == (has_limits(a, leeway) and has_limits(b, leeway) and latest(a, leeway) < earliest(b, leeway))
   claim if leeway is none and (a.is_doubtful or b.is_doubtful) { not result }
 
+  precedes_by_more_than(a, b, 0, leeway)
+}
+
+// Is even the earliest possible day of `b` more than `days` after the latest of `a`?
+pub fn precedes_by_more_than(a: Date, b: Date, days: DayCount, leeway: Leeway?) -> Bool {
   doubtful_dates = Int(a.is_doubtful) + Int(b.is_doubtful)
   gap = b.period.first.number() - a.period.last.number()
   match leeway {
-    some(days) => gap > i128(days) * doubtful_dates
-    none => gap > 0 and doubtful_dates == 0
+    some(each_way) => gap > i128(each_way) * doubtful_dates + days
+    none => gap > days and doubtful_dates == 0
   }
 }
 

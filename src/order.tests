@@ -43,3 +43,33 @@ test "leeway is asked for only where it could settle something" {
   expect not needs_leeway(Date.read("1849"), Date.read("1850"), none)
   expect not needs_leeway(Date.read("1850?"), Date.read("1850"), none)
 }
+
+// `a` precedes `b` by more than any fewer days than this, and by no more.
+fn expect_gap(a: Str, b: Str, days: DayCount, leeway: Leeway? = none) {
+  expect precedes_by_more_than(Date.read(a), Date.read(b), days - 1, leeway)
+  expect not precedes_by_more_than(Date.read(a), Date.read(b), days, leeway)
+}
+
+test "a gap is counted in real days, from one date's last to the other's first" {
+  expect_gap("1850-03-04", "1850-03-05", 1)
+  expect_gap("1850-03", "1850-04-08", 8)
+  expect_gap("184X", "1850-02", 32)
+  expect_gap("1852-02-25", "1852-03-04", 8)
+  expect_gap("1900-02-25", "1900-03-04", 7)
+  expect_gap("-0001-12-28", "0000-01-04", 7)
+  expect_gap("-9999-01-01", "9999-12-31", 7_304_483)
+}
+
+test "leeway comes off a gap once for each doubtful date" {
+  expect_gap("1850-03-01", "1850-03-21", 20, 3)
+  expect_gap("1850-03-01?", "1850-03-21", 17, 3)
+  expect_gap("1850-03-01", "1850-03-21%", 17, 3)
+  expect_gap("1850-03-01~", "1850-03-21?", 14, 3)
+}
+
+test "no gap is proved by doubt without leeway, or against the largest numbers" {
+  (first, last, most) = (Date.read("-9999?"), Date.read("9999?"), Int.max_value())
+  expect not precedes_by_more_than(first, last, each(0, 30), none)
+  expect not precedes_by_more_than(first, last, most, each(0, most))
+  expect not precedes_by_more_than(last, first, most, each(0, most))
+}
