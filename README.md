@@ -2,7 +2,7 @@
 
 Checks and normalizes the dates of a burial register, written in the Extended Date/Time Format
 (EDTF), levels 0 and 1, and if you ask, with level 2's X in any digit. It keeps their doubt intact,
-and flags burials that definitely come before the death.
+and flags burials that definitely come before the death, or if you ask, too long after it.
 
 ## Running it
 
@@ -22,6 +22,8 @@ The normalized register goes to standard output, and the report to standard erro
 it those dates prove no conflict, and line 7 gets only a note that asks for it.
 
 `--any-digit` lets [any digit be an X](#an-x-in-any-digit).
+
+`--within DAYS` reports [a burial that comes too long after the death](#late-burials).
 
 The exit code is 0 if there are no problems (notes don't count), 1 if there are some, 2 if the
 command line or the file can't be read, and 3 if the register or the report couldn't be written.
@@ -73,6 +75,25 @@ If there's just one way to fill in a date's Xs, a note gives it, so that you can
 again. The register keeps the X.
 
     line 2: note: death "1850-11-3X" can only be "1850-11-30"
+
+### Late burials
+
+`--within DAYS` says how soon you expect a burial, as a whole number of days, 0 or more. An entry is
+*late* when the burial's earliest possible day is more than DAYS days after the death's latest
+possible day. So with `--within 7`, after a death in `1850-03`, a burial on `1850-04-07` is in time,
+and one on `1850-04-08` is late.
+
+    line 3: late: burial "1950-03-07" is more than 30 days after death "1850-03-04"
+
+That line comes after the entry's others, and counts among the summary's other problems. The option
+changes neither the normalized register nor the conflicts.
+
+The two dates that are compared are the death's end and the burial's start. A mark on either widens
+it by the leeway, as it does for a conflict. An entry is never late if:
+- either of the two is open or unknown, as for a death in `1850/..` or a burial in `/1950`
+- either has a mark and you gave no `--leeway`. No note tells you of this, so give both options if
+  your register has marks
+- it isn't checked for a conflict, as when a date is blank or refused
 
 ### Ditto marks
 

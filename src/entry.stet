@@ -2,7 +2,7 @@
 import ./calendar { Day }
 import ./date { Date }
 import ./diagnosis
-import ./order { Leeway }
+import ./order { DayCount, Leeway }
 import ./period { XRule }
 import ./problem { Problem }
 import ./span { Part, Span }
@@ -22,18 +22,20 @@ pub type Finding =
   | interval_needs_leeway(Event)
   | burial_before_death
   | order_needs_leeway
+  | late_burial(DayCount)
 
 // Takes the two cells as the archivist wrote them, so that the claims reach from her text to the
-// findings.
+// findings. `within` is how soon she expects a burial, if she has said.
 pub fn Entry.check(
   death: Str,
   burial: Str,
   leeway: Leeway?,
   x_rule: XRule = :level_1,
+  within: DayCount? = none,
 ) -> (Entry, List<Finding>) {
   claim result.0.death == Cell.read(death, leeway, x_rule)
     and result.0.burial == Cell.read(burial, leeway, x_rule)
-  claim result.1 == result.0.findings(leeway, x_rule)
+  claim result.1 == result.0.findings(leeway, x_rule, within)
 
   // Two valid cells are flagged by the spec's rule, and no others are.
   spec is_flagged = result.1.has(:burial_before_death)
@@ -66,7 +68,7 @@ pub fn Entry.check(
     burial: Cell.read(burial, leeway, x_rule),
   }
 
-  findings = entry.findings(leeway, x_rule)
+  findings = entry.findings(leeway, x_rule, within)
 
   proof each_date_is_reported(
     findings,
@@ -129,7 +131,7 @@ pub fn Entry.cell(self, event: Event) -> read Cell {
   }
 }
 
-fn Entry.findings(self, leeway: Leeway?, x_rule: XRule) -> List<Finding> {
+fn Entry.findings(self, leeway: Leeway?, x_rule: XRule, within: DayCount?) -> List<Finding> {
   claim result.has(:burial_before_death) == is_buried_before_death(self, leeway)
   claim every problem: Problem {
     result.has(:refused(:death, problem)) == @death.has_problem(problem)
@@ -138,6 +140,7 @@ fn Entry.findings(self, leeway: Leeway?, x_rule: XRule) -> List<Finding> {
 
   var findings = @death.findings(:death, leeway, x_rule) + @burial.findings(:burial, leeway, x_rule)
   if @order_finding(leeway) is some(finding) { findings.push(finding) }
+  if within is some(days) and @is_late(days, leeway) { findings.push(:late_burial(days)) }
   findings
 }
 
@@ -173,6 +176,14 @@ fn Entry.order_finding(self, leeway: Leeway?) -> Finding? {
   } else {
     none
   }
+}
+
+fn Entry.is_late(self, days: DayCount, leeway: Leeway?) -> Bool {
+  @death.reading is :valid(death)
+    and @burial.reading is :valid(burial)
+    and death.end is some(latest_death)
+    and burial.start is some(earliest_burial)
+    and order.precedes_by_more_than(latest_death, earliest_burial, days, leeway)
 }
 
 // The cell is a valid date or interval, and this is the span that it stands for.

@@ -1,9 +1,9 @@
-// burial-dates [--leeway DAYS] [--any-digit] [FILE]
+// burial-dates [--leeway DAYS] [--any-digit] [--within DAYS] [FILE]
 import cli
 import io
 import system
 import unix { Stderr }
-import ./order { Leeway }
+import ./order { DayCount, Leeway }
 import ./period { XRule }
 import ./register
 import ./report
@@ -16,10 +16,12 @@ data Options {
   leeway: Leeway?,
   // let X stand for any digit, as in 1850-03-1X or 18X0-03-04, which takes EDTF level 2
   any_digit: Bool,
+  // report a burial as late if it's definitely more than this many days after the death
+  within: DayCount?,
 }
 
 Options is cli.Cli {
-  file as "FILE", leeway as "--leeway DAYS", any_digit as "--any-digit"
+  file as "FILE", leeway as "--leeway DAYS", any_digit as "--any-digit", within as "--within DAYS"
 }
 
 const exit_clean: u8 = 0
@@ -30,7 +32,7 @@ const exit_output_lost: u8 = 3
 fn main() -> u8 {
   // The exit code gives a verdict only if the register and the report were both written.
   claim if result == exit_clean or result == exit_problems {
-    after register.check(_, _, _) returned _ {
+    after register.check(_, _, _, _) returned _ {
       io.with_stdout returned _ and last Stderr.write returned :done
     }
   }
@@ -38,7 +40,7 @@ fn main() -> u8 {
   options = cli.read<Options>("burial-dates") catch e { return cli.report(e) }
   contents = read_register(options.file) catch e { return stop(exit_unreadable, "{e}") }
   x_rule: XRule = if options.any_digit { :any_digit } else { :level_1 }
-  checked = register.check(contents, options.leeway, x_rule) catch e {
+  checked = register.check(contents, options.leeway, x_rule, options.within) catch e {
     return stop(exit_unreadable, report.describe_unreadable(e))
   }
 

@@ -202,6 +202,142 @@ test "without --any-digit, a misplaced X is refused, and I'm told of the option"
   })
 }
 
+test "with --within, a slip in the burial's year is pointed out" with scenarios {
+  before = "name,death,burial\nAnn,1850-03-01,1850-03-04\nBen,1850-03-04,"
+  with_tool(() => {
+    write_file("register.csv", "{before} 1950-03-07\n")
+    expect run_command("--within 30 register.csv") == CommandResult {
+      exit_code: 1,
+      stdout: "{before}1950-03-07\n",
+      stderr: lines([
+        `line 3: late: burial "1950-03-07" is more than 30 days after death "1850-03-04"`,
+        `2 entries: 0 burials before death, 1 other problem, 0 notes`,
+      ]),
+    }
+
+    expect_clean("", ["1850-03-04,1950-03-07", "-9999,9999"])
+  })
+}
+
+test "an entry that could be in time isn't late" with scenarios {
+  with_tool(() => {
+    expect_clean("--within 7", [
+      "1852-02-25,1852-03-03", "1900-02-25,1900-03-04", "1850-12-28,1851-01-04",
+      "-0001-12-28,0000-01-04",
+    ])
+    expect_clean("--within 7", [
+      "1850-03,1850-04-07", "185x,1860-01-07", "1850-12-25,1851",
+      "1850-03-01/1850-03-10,1850-03-17/1850-06", "1850/..,1950", "1850/,1950", "1850,../1950",
+      "1850,/1950",
+    ])
+    expect_clean("--within {Int.max_value()} --leeway {Int.max_value()}", [
+      "-9999,9999", "1850?,1950~",
+    ])
+  })
+}
+
+// The register comes back with only its x in capitals, and has problems.
+fn expect_problems(arguments: Str, rows: [Str], report: [Str]) {
+  input = "death,burial\n" + lines(rows)
+  expect run_command(arguments, input: input)
+    == CommandResult { exit_code: 1, stdout: input.replace("x", "X"), stderr: lines(report) }
+}
+
+test "one day more is late, and a conflict is still just a conflict" with scenarios {
+  rows = ["1852-02-25,1852-03-04", "1850-12-28,1851-01-05", "1950-03-04,1850-03-07"]
+  with_tool(() => {
+    expect_problems("--within 7", rows, [
+      `line 2: late: burial "1852-03-04" is more than 7 days after death "1852-02-25"`,
+      `line 3: late: burial "1851-01-05" is more than 7 days after death "1850-12-28"`,
+      `line 4: conflict: burial "1850-03-07" is before death "1950-03-04"`,
+      `3 entries: 1 burial before death, 2 other problems, 0 notes`,
+    ])
+    expect_problems(
+      "--within 0",
+      ["1850-03-04,1850-03-04", "1850-03-04,1850-03-05"],
+      [
+        `line 3: late: burial "1850-03-05" is more than 0 days after death "1850-03-04"`,
+        `2 entries: 0 burials before death, 1 other problem, 0 notes`,
+      ],
+    )
+    expect_problems(
+      "--within 1000",
+      ["1850-01-01,1852-09-27", "1850-01-01,1852-09-28"],
+      [
+        `line 3: late: burial "1852-09-28" is more than 1000 days after death "1850-01-01"`,
+        `2 entries: 0 burials before death, 1 other problem, 0 notes`,
+      ],
+    )
+  })
+}
+
+test "a rough date can be late, and a blank or refused one can't" with scenarios {
+  rows = [
+    "1850-03,1850-04-08", "1850-12-24,1851", "../1850-03-10,1850-03-18/..", ",1950",
+    "1850-02-30,1950",
+  ]
+  with_tool(() => {
+    expect_problems("--within 7", rows, [
+      `line 2: late: burial "1850-04-08" is more than 7 days after death "1850-03"`,
+      `line 3: late: burial "1851" is more than 7 days after death "1850-12-24"`,
+      `line 4: late: burial "1850-03-18/.." is more than 7 days after death "../1850-03-10"`,
+      `line 5: note: death is blank, so the dates weren't compared`,
+      `line 6: impossible: death "1850-02-30": February 1850 has 28 days`,
+      `5 entries: 0 burials before death, 4 other problems, 1 note`,
+    ])
+  })
+}
+
+test "doubt needs leeway to prove a burial late" with scenarios {
+  with_tool(() => {
+    expect_clean("--within 7", ["1850-03-04?,1950-03-07", "1850-03-04,1950-03-07~/1951"])
+    expect_problems(
+      "--within 7 --leeway 3",
+      ["1850-03-01~,1850-03-14?", "1850-03-01~,1850-03-15?"],
+      [
+        `line 3: late: burial "1850-03-15?" is more than 7 days after death "1850-03-01~"`,
+        `2 entries: 0 burials before death, 1 other problem, 0 notes`,
+      ],
+    )
+  })
+}
+
+test "a late entry's line comes after its notes" with scenarios {
+  with_tool(() => {
+    expect_problems(
+      "--any-digit --within 1",
+      ["1850-03-1x,1850-03-20", "1850-11-3x,1850-12-02"],
+      [
+        `line 3: note: death "1850-11-3X" can only be "1850-11-30"`,
+        `line 3: late: burial "1850-12-02" is more than 1 day after death "1850-11-3X"`,
+        `2 entries: 0 burials before death, 1 other problem, 1 note`,
+      ],
+    )
+
+    // The mark is on the death's start, which has no bearing on its latest day.
+    expect_problems(
+      "--within 7",
+      ["1852?/1850,1851-02"],
+      [
+        `line 2: note: give --leeway to decide whether death "1852?/1850" ends before it starts`,
+        `line 2: note: give --leeway to decide the order of death "1852?/1850" and burial "1851-02"`,
+        `line 2: late: burial "1851-02" is more than 7 days after death "1852?/1850"`,
+        `1 entry: 0 burials before death, 1 other problem, 2 notes`,
+      ],
+    )
+  })
+}
+
+test "--within takes only a whole number, 0 or more" with scenarios {
+  with_tool(() => {
+    for days in ["-1", "1.5", "7d", "1e3", "99999999999999999999", ""] {
+      ran = run_command("--within {days}", input: tidy)
+      expect ran is CommandResult { exit_code: 2, stdout: "", .. }
+      expect ran.stderr.contains("--within")
+    }
+  })
+}
+
 test "every row comes back in order, and each remark has its line" (
   register: Register,
   run: Run,

@@ -1,7 +1,7 @@
 // A register is a CSV file whose header has the columns "death" and "burial", among any others.
 import csv
 import ./entry { Entry, Event, Finding }
-import ./order { Leeway }
+import ./order { DayCount, Leeway }
 import ./period { XRule }
 
 pub data Checked { normalized: Text, entry_count: Int, remarks: List<Remark> }
@@ -25,13 +25,19 @@ pub type Unreadable =
   | missing_column(Event)
   | repeated_column(Event)
 
-pub fn check(contents: [u8], leeway: Leeway?, x_rule: XRule = :level_1) -> Checked
-    fails Unreadable {
+pub fn check(
+  contents: [u8],
+  leeway: Leeway?,
+  x_rule: XRule = :level_1,
+  within: DayCount? = none,
+) -> Checked fails Unreadable {
   text = contents.utf8() else fail Unreadable.not_utf8(first_line_not_utf8(contents))
-  check_text(text, leeway, x_rule) catch csv.ParseError(error) { fail Unreadable.not_csv(error) }
+  check_text(text, leeway, x_rule, within) catch csv.ParseError(error) {
+    fail Unreadable.not_csv(error)
+  }
 }
 
-fn check_text(text: Str, leeway: Leeway?, x_rule: XRule) -> Checked {
+fn check_text(text: Str, leeway: Leeway?, x_rule: XRule, within: DayCount?) -> Checked {
   var rows = csv.reader(text, ',')
   header: List<Text> = if next_filled_row(edit rows) { copy rows.row } else { [] }
   if header.any(cell => is_suspected_ditto(cell)) {
@@ -57,7 +63,8 @@ fn check_text(text: Str, leeway: Leeway?, x_rule: XRule) -> Checked {
       continue
     }
 
-    (entry, findings) = Entry.check(rows.row[death_column], rows.row[burial_column], leeway, x_rule)
+    (entry, findings) =
+      Entry.check(rows.row[death_column], rows.row[burial_column], leeway, x_rule, within)
     for finding in take findings {
       cells = Cells { death: entry.death.text, burial: entry.burial.text }
       remarks.push(Remark { line: rows.line, topic: :dates(cells, finding) })

@@ -5,7 +5,7 @@ import ./register { Cells, Checked, Remark, Unreadable }
 
 // Each line names its kind, so that the report can be searched. A note is about something
 // that couldn't be checked or is worth a second look, and needn't be a mistake.
-type Kind = conflict | impossible | unsupported | malformed | note
+type Kind = conflict | late | impossible | unsupported | malformed | note
 
 pub fn has_problems(checked: Checked) -> Bool {
   checked.remarks.any(remark => kind_of(remark) != :note)
@@ -37,6 +37,7 @@ fn kind_of(remark: Remark) -> Kind {
     :cell_count(_, _) | :suspected_ditto(_) => :malformed
     :dates(_, finding) => match finding {
       :burial_before_death => :conflict
+      :late_burial(_) => :late
       :refused(_, :impossible(_)) => :impossible
       :refused(_, :unsupported(_)) => :unsupported
       :refused(_, :malformed(_)) => :malformed
@@ -73,6 +74,10 @@ fn describe_finding(cells: Cells, finding: Finding) -> Text {
     :order_needs_leeway =>
       "give --leeway to decide the order of {quote(cells, :death)} and {quote(cells, :burial)}"
     :burial_before_death => "{quote(cells, :burial)} is before {quote(cells, :death)}"
+    :late_burial(days) => {
+      unit = if days == 1 { "day" } else { "days" }
+      "{quote(cells, :burial)} is more than {days} {unit} after {quote(cells, :death)}"
+    }
   }
 }
 
