@@ -344,9 +344,31 @@ test "every row comes back in order, and each remark has its line" (
   leeway: Days?,
 ) with scenarios {
   (input, expected) = register.predict(run, leeway)
-  var arguments: Text = if run.any_digit { "--any-digit " } else { "" }
-  if leeway is some(days) { arguments.add("--leeway {days}") }
-  with_tool(() => { expect run_command(arguments, input: input) == expected })
+  with_tool(() => {
+    expect run_command(run.arguments(leeway), input: input) == expected
+  })
+}
+
+// The report's lines, apart from its summary and those about late entries.
+fn other_remarks(ran: CommandResult) -> List<Text> {
+  remarks = ran.stderr.lines().filter(line => line.starts_with("line "))
+  remarks.filter(line => not line.contains(": late: ")).map(line => copy line)
+}
+
+test "--within changes neither the register nor any other remark" (
+  register: Register,
+  run: Run,
+  within: Days,
+  leeway: Days?,
+) with scenarios {
+  (input, _) = register.predict(run, leeway)
+  with_tool(() => {
+    plain = run_command(Run { ..run, within: none }.arguments(leeway), input: input)
+    strict = run_command(Run { ..run, within }.arguments(leeway), input: input)
+    expect strict.stdout == plain.stdout
+    expect other_remarks(strict) == other_remarks(plain)
+    expect not plain.stderr.contains(": late: ")
+  })
 }
 
 test "a cell can't add a line to the report, or drive the terminal" with scenarios {

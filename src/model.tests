@@ -13,8 +13,16 @@ pub type Century = Int where -99 <= it <= 99
 pub type Year = Int where -9998 <= it <= 9999
 pub type Days = Int where 0 <= it <= 40
 
-// `any_digit` says whether the command is given --any-digit.
-pub data Run { era: Era, any_digit: Bool }
+// `any_digit` says whether the command is given --any-digit, and `within` is its --within, if any.
+pub data Run { era: Era, any_digit: Bool, within: Days? }
+
+pub fn Run.arguments(self, leeway: Days?) -> Text {
+  var options = List<Text>()
+  if @any_digit { options.push("--any-digit") }
+  if leeway is some(days) { options.push("--leeway {days}") }
+  if @within is some(days) { options.push("--within {days}") }
+  options.join(" ")
+}
 
 pub fn Era.first_year(self) -> Int {
   match self {
@@ -391,10 +399,22 @@ fn order_remark(death: Cell, burial: Cell, run: Run, leeway: Days?) -> Text? {
   }
 }
 
+fn late_remark(death: Cell, burial: Cell, run: Run, leeway: Days?) -> Text? {
+  allowed = try run.within
+  (died, buried) = (try death.valid(run, leeway), try burial.valid(run, leeway))
+  last_day_in_time = (try died.latest(run, leeway)) + allowed
+  if (try buried.earliest(run, leeway)) <= last_day_in_time { return none }
+
+  days: Text = if allowed == 1 { "1 day" } else { "{allowed} days" }
+  "late: {burial.quoted("burial", run, leeway)} is more than {days} "
+    + "after {death.quoted("death", run, leeway)}"
+}
+
 // The report's lines about one entry, without their line number.
 pub fn remarks(death: Cell, burial: Cell, run: Run, leeway: Days?) -> List<Text> {
   var lines = death.remarks("death", run, leeway) + burial.remarks("burial", run, leeway)
   if order_remark(death, burial, run, leeway) is some(line) { lines.push(line) }
+  if late_remark(death, burial, run, leeway) is some(line) { lines.push(line) }
   lines
 }
 
@@ -405,6 +425,7 @@ fn expect_as_modeled(death: Cell, burial: Cell, run: Run, leeway: Days?) {
     "{header}\"{death.written(run)}\",\"{burial.written(run)}\",Bell",
     leeway,
     x_rule,
+    run.within,
   )
   report_lines = report.write(checked).lines().map(line => copy line)
 
@@ -421,6 +442,21 @@ test "real dates are checked as the model says" (
   leeway: Days?,
 ) {
   expect_as_modeled(:dated(death), :dated(burial), run, leeway)
+}
+
+// Drawn dates are seldom exactly --within apart, so this moves one across the limit.
+test "a burial turns late on the day that the model says" (
+  death: Sample,
+  mark: Mark,
+  era: Era,
+  within: Days,
+  leeway: Days?,
+) {
+  run = Run { era, any_digit: false, within }
+  for offset in death.offset..=70 {
+    burial = Sample { offset, form: :day, mark, blots: :clean }
+    expect_as_modeled(:dated(:on(death)), :dated(:on(burial)), run, leeway)
+  }
 }
 
 test "a flawed date is left as written, and reported with its reason" (
@@ -451,7 +487,7 @@ test "two flawed ends are each reported, and the same reason just once" (
 
 test "the day after each month's last is impossible, in common, leap and century years" {
   era = Era.year(each(1850, 1852, 1900, 2000, 0, -100, -400, 9999))
-  run = Run { era, any_digit: each(false, true) }
+  run = Run { era, any_digit: each(false, true), within: none }
   flaw = Flaw.past_month_end(each(1..=12), 1)
   expect_as_modeled(:flawed(flaw, :sure, :alone), :blank(false), run, none)
 }

@@ -163,7 +163,7 @@ pub fn Register.predict(self, run: Run, leeway: Days?) -> (Text, CommandResult) 
   }
 
   conflicts = kinds.count(kind => kind == "conflict")
-  problems = kinds.count(kind => kind is "impossible" | "unsupported" | "malformed")
+  problems = kinds.count(kind => kind is "late" | "impossible" | "unsupported" | "malformed")
   stderr.add("{entries.with_noun("entry", "entries")}: ")
   stderr.add("{conflicts.with_noun("burial before death", "burials before death")}, ")
   stderr.add("{problems.with_noun("other problem", "other problems")}, ")
