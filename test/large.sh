@@ -58,3 +58,16 @@ test "$code" = 1
 cmp in out
 test "$(tail -n 1 err)" = \
   '1,000,000 entries: 500,000 burials before death, 750,000 other problems, 1,000,000 notes'
+
+# With --within, every other burial is a day late.
+awk 'BEGIN {
+  print "death,burial"
+  for (i = 0; i < 1000000; i++) print "1850-03~," (i % 2 ? "1850-04-11" : "1850-04-10")
+}' > in
+code=0
+"$PROGRAM" --leeway 3 --within 7 in > out 2> err || code=$?
+test "$code" = 1
+cmp in out
+test "$(grep -c '^line [0-9]*[13579]: late: burial "1850-04-11" ' err)" -eq 500000
+test "$(tail -n 1 err)" = \
+  '1,000,000 entries: 0 burials before death, 500,000 other problems, 0 notes'
