@@ -59,6 +59,35 @@ pub fn Entry.check(
     not is_flagged
   }
 
+  // Two valid cells are late just by the rule for --within, and the finding has the number she
+  // gave.
+  claim every days: DayCount {
+    result.1.has(:late_burial(days))
+      == (within == days and any died: Span, buried: Span {
+        is_valid_as(death, died, leeway, x_rule)
+          and is_valid_as(burial, buried, leeway, x_rule)
+          and is_buried_late(died, buried, days, leeway)
+      })
+  }
+
+  // If any two days that fit the written digits are in time, it isn't late.
+  spec is_late = within is some(allowed) and result.1.has(:late_burial(allowed))
+  claim every died: Day, buried: Day {
+    if fits(end_of(spelling.normal_spelling(death.bytes)), died)
+        and fits(start_of(spelling.normal_spelling(burial.bytes)), buried)
+        and within is some(days)
+        and buried.number() - died.number() <= days {
+      not is_late
+    }
+  }
+
+  // Without leeway, a mark anywhere in either of those two dates rules out a late burial.
+  claim if leeway is none and (has_mark(end_of(death.bytes)) or has_mark(start_of(burial.bytes))) {
+    not is_late
+  }
+
+  claim not (is_late and is_flagged)
+
   // No impossible or unsupported date goes unreported, whatever else is wrong with the entry.
   claim reports_each_date(result.1, :death, spelling.normal_spelling(death.bytes), x_rule)
   claim reports_each_date(result.1, :burial, spelling.normal_spelling(burial.bytes), x_rule)
@@ -100,6 +129,22 @@ pub fn Entry.check(
     }
   }
 
+  proof if entry.death.reading is :valid(died) and entry.burial.reading is :valid(buried) {
+    end_is_as_written(death, died, x_rule)
+    start_is_as_written(burial, buried, x_rule)
+    if died.end is some(end) and buried.start is some(start) and within is some(days) {
+      prove every death_day: Day, burial_day: Day {
+        if end.period.holds(death_day)
+            and start.period.holds(burial_day)
+            and findings.has(:late_burial(days)) {
+          burial_day.number() - death_day.number() > days
+        }
+      } by {
+        order.no_false_gap(end, start, days, leeway, death_day, burial_day)
+      }
+    }
+  }
+
   (entry, findings)
 }
 
@@ -133,6 +178,14 @@ pub fn Entry.cell(self, event: Event) -> read Cell {
 
 fn Entry.findings(self, leeway: Leeway?, x_rule: XRule, within: DayCount?) -> List<Finding> {
   claim result.has(:burial_before_death) == is_buried_before_death(self, leeway)
+  claim every days: DayCount {
+    result.has(:late_burial(days))
+      == (within == days
+        and @death.reading is :valid(died)
+        and @burial.reading is :valid(buried)
+        and is_buried_late(died, buried, days, leeway))
+  }
+
   claim every problem: Problem {
     result.has(:refused(:death, problem)) == @death.has_problem(problem)
       and result.has(:refused(:burial, problem)) == @burial.has_problem(problem)
@@ -205,6 +258,15 @@ spec fn is_buried_before_death(entry: Entry, leeway: Leeway?) -> Bool {
     and order.has_limits(buried, leeway)
     and order.has_limits(died, leeway)
     and order.latest(buried, leeway) < order.earliest(died, leeway)
+}
+
+// The death has a latest possible day, and the burial's earliest is more than `days` after it.
+spec fn is_buried_late(death: Span, burial: Span, days: Int, leeway: Leeway?) -> Bool {
+  death.end is some(died)
+    and burial.start is some(buried)
+    and order.has_limits(died, leeway)
+    and order.has_limits(buried, leeway)
+    and order.earliest(buried, leeway) > order.latest(died, leeway) + days
 }
 
 // With more than one slash, as in 04/03/1850, there's no telling what the dates are.

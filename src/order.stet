@@ -18,6 +18,11 @@ pub fn definitely_precedes(a: Date, b: Date, leeway: Leeway?) -> Bool {
 
 // Is even the earliest possible day of `b` more than `days` after the latest of `a`?
 pub fn precedes_by_more_than(a: Date, b: Date, days: DayCount, leeway: Leeway?) -> Bool {
+  claim result
+    == (has_limits(a, leeway)
+      and has_limits(b, leeway)
+      and earliest(b, leeway) - latest(a, leeway) > days)
+
   doubtful_dates = Int(a.is_doubtful) + Int(b.is_doubtful)
   gap = b.period.first.number() - a.period.last.number()
   match leeway {
@@ -58,6 +63,23 @@ pub proof fn no_false_alarm(a: Date, b: Date, leeway: Leeway?, a_day: Day, b_day
   require could_be(a, a_day, leeway), could_be(b, b_day, leeway)
 
   claim if definitely_precedes(a, b, leeway) { is_before(a_day, b_day) }
+
+  calendar.numbers_follow_the_calendar(a.period.last, a_day)
+  calendar.numbers_follow_the_calendar(b_day, b.period.first)
+}
+
+// Whichever days the two dates really were, they were that far apart.
+pub proof fn no_false_gap(
+  a: Date,
+  b: Date,
+  days: DayCount,
+  leeway: Leeway?,
+  a_day: Day,
+  b_day: Day,
+) {
+  require could_be(a, a_day, leeway), could_be(b, b_day, leeway)
+
+  claim if precedes_by_more_than(a, b, days, leeway) { b_day.number() - a_day.number() > days }
 
   calendar.numbers_follow_the_calendar(a.period.last, a_day)
   calendar.numbers_follow_the_calendar(b_day, b.period.first)
