@@ -113,6 +113,8 @@ pub fn Entry.check(
     spelling.normal_spelling(burial.bytes),
     x_rule,
   )
+
+  // A conflict compares the death's start with the burial's end.
   proof if entry.death.reading is :valid(died) and entry.burial.reading is :valid(buried) {
     start_is_as_written(death, died, x_rule)
     end_is_as_written(burial, buried, x_rule)
@@ -124,11 +126,13 @@ pub fn Entry.check(
           calendar.is_before(burial_day, death_day)
         }
       } by {
+        // Any days that fit lie within the two periods, so they're in the periods' order.
         order.no_false_alarm(end, start, leeway, burial_day, death_day)
       }
     }
   }
 
+  // A late burial compares the other two ends.
   proof if entry.death.reading is :valid(died) and entry.burial.reading is :valid(buried) {
     end_is_as_written(death, died, x_rule)
     start_is_as_written(burial, buried, x_rule)
