@@ -112,10 +112,10 @@ The rule has two limits:
 
 ## What's proved, and what's tested
 
-The proofs about dates start from the text of an entry's two cells and the leeway. They stop at the
+The proofs about dates start from the text of an entry's two cells and the options. They stop at the
 two cells that come back and the list of what was found. They say nothing of an entry that isn't
-checked, because it has a suspected ditto or the wrong number of cells. For any two cells and
-any leeway, with or without `--any-digit`, it's proved that:
+checked, because it has a suspected ditto or the wrong number of cells. For any two cells, any
+leeway and any `--within` or none, with or without `--any-digit`, it's proved that:
 - A valid date is normalized just as described above. It keeps exactly the digits and Xs that were
   written, no digits are joined up, no mark is moved out of the middle of a date, and each end of an
   interval keeps its uncertainty and its approximation. Any other cell keeps its text.
@@ -129,6 +129,12 @@ any leeway, with or without `--any-digit`, it's proved that:
   burial's end. It's never flagged if some days that fit their digits are in order, or if no leeway
   is given and one of them has a mark. If two dates could be in order under one leeway, they could
   under any larger one.
+- An entry is late exactly when `--within DAYS` is given, both cells are accepted, and the burial's
+  earliest possible day is more than DAYS days after the death's latest. The two dates that are
+  compared are the death's end and the burial's start. It's never late if some days that fit their
+  digits are in time, or if no leeway is given and one of them has a mark.
+- No entry is both late and flagged as a conflict. `--within` changes neither whether it's flagged
+  nor the two cells that come back.
 - Seasons (`1850-21` to `1850-41`, `185X-21`, and with `--any-digit`, `1850-2X` to `1850-4X`), times
   of day (`1850-03-04T10…`) and long years (`Y170000002`, or five digits or more) are refused as
   unsupported, each under its own name.
@@ -156,6 +162,8 @@ registers with a slow model:
 - which reason an impossible date is given, such as a month that doesn't exist or a day past its end
 - the report: that each finding gets its line, with the right line number and wording, and the
   summary and the choice of exit code
+- that a late entry's line comes last, and that `--within` leaves the rest of the register and the
+  report's other remarks as they were
 - the notes, about blank dates, leeway that wasn't given and single readings, and the reading that
   such a note gives
 - the other reasons for a refusal, such as level 2's forms, a time after a space or after a date
