@@ -444,7 +444,7 @@ test "real dates are checked as the model says" (
   expect_as_modeled(:dated(death), :dated(burial), run, leeway)
 }
 
-// Drawn dates are seldom exactly --within apart, so this moves one across the limit.
+// Drawn dates are seldom exactly --within apart, so this puts a burial on each side of the limit.
 test "a burial turns late on the day that the model says" (
   death: Sample,
   mark: Mark,
@@ -453,7 +453,9 @@ test "a burial turns late on the day that the model says" (
   leeway: Days?,
 ) {
   run = Run { era, any_digit: false, within }
-  for offset in death.offset..=70 {
+  (_, latest) = death.limits(run, leeway else 0) else panic("with a leeway, any date has limits")
+  last_in_time = latest + within + if mark.normal == "" { 0 } else { leeway else 0 }
+  for offset in [last_in_time, last_in_time + 1].filter_map(day => Offset.of(day)) {
     burial = Sample { offset, form: :day, mark, blots: :clean }
     expect_as_modeled(:dated(:on(death)), :dated(:on(burial)), run, leeway)
   }
