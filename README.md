@@ -112,51 +112,53 @@ The rule has two limits:
 
 ## What's proved, and what's tested
 
-The proofs about dates start from the text of an entry's two cells and the options. They stop at the
-two cells that come back and the list of what was found. They say nothing of an entry that isn't
-checked, because it has a suspected ditto or the wrong number of cells. For any two cells, any
-leeway and any `--within` or none, with or without `--any-digit`, it's proved that:
+The proofs about dates cover the check of one entry, from the text of its two cells to the two cells
+that come back and the list of what was found. Getting your cells and options to that check, and
+printing its answers, are only tested. An entry with a suspected ditto or the wrong number of cells
+isn't checked, so the proofs say nothing of it.
+
+For any two cells and any options, it's proved that:
 - A valid date is normalized just as described above. It keeps exactly the digits and Xs that were
   written, no digits are joined up, no mark is moved out of the middle of a date, and each end of an
   interval keeps its uncertainty and its approximation. Any other cell keeps its text.
 - A date such as `1850-03-XX` is read as exactly the days of the Gregorian calendar that agree with
-  its digits. One such as `1850-XX-04` runs from the first day that agrees to the last. Each end of
-  an interval is read from its own side of the slash.
+  its digits. With `--any-digit`, one such as `1850-XX-04` runs from the first day that agrees to
+  the last. Each end of an interval is read from its own side of the slash.
 - A cell is accepted exactly when it has one of the forms above, its dates are real, and it doesn't
   definitely end before it starts. Level 2's Xs are among those forms only with `--any-digit`.
-- An entry is flagged exactly when both cells are accepted, and the burial's latest possible day is
-  before the death's earliest. The two dates that are compared are the death's start and the
-  burial's end. It's never flagged if some days that fit their digits are in order, or if no leeway
-  is given and one of them has a mark. If two dates could be in order under one leeway, they could
-  under any larger one.
+- An entry is a conflict exactly when both cells are accepted, and the burial's latest possible day
+  is before the death's earliest. That compares the death's start with the burial's end. It's never
+  a conflict if some days that fit those two dates are in order, or if either has a mark and no
+  leeway is given. A larger leeway never turns two dates that could be in order into a conflict.
 - An entry is late exactly when `--within DAYS` is given, both cells are accepted, and the burial's
-  earliest possible day is more than DAYS days after the death's latest. The two dates that are
-  compared are the death's end and the burial's start. It's never late if some days that fit their
-  digits are in time, or if no leeway is given and one of them has a mark.
-- No entry is both late and flagged as a conflict. `--within` changes neither whether it's flagged
-  nor the two cells that come back.
+  earliest possible day is more than DAYS days after the death's latest. That compares the death's
+  end with the burial's start. It's never late if some days that fit those two dates are in time, or
+  if either has a mark and no leeway is given.
+- No entry is both late and a conflict. `--within` changes neither whether it's a conflict nor the
+  two cells that come back.
 - Seasons (`1850-21` to `1850-41`, `185X-21`, and with `--any-digit`, `1850-2X` to `1850-4X`), times
   of day (`1850-03-04T10…`) and long years (`Y170000002`, or five digits or more) are refused as
   unsupported, each under its own name.
-- Of the rest, a date is called impossible exactly when it has one of the forms above and no day
-  agrees with it, apart from the year `-0000`. The only other thing that's called impossible is an
-  interval that runs backward.
+- Any other date is called impossible exactly when it has one of the forms above and no real day
+  agrees with it, unless its year is `-0000`. The only other thing that's called impossible is an
+  interval that definitely ends before it starts.
 - Each of those impossible or unsupported dates is found, whatever is wrong with the other cell or
   with the other end of its interval. But a cell with two slashes or more is just called malformed.
 
 Two more things are proved of one date at a time, and only tested of a whole register:
-- Unless it has an X where only level 2 allows one, `--any-digit` doesn't change the days that it's
-  read as, or the reason why it's refused.
-- It's found to have a single reading exactly when it has an X and all the days that agree with it
-  fill that in the same way. A date of level 1 never has one.
+- `--any-digit` doesn't change the days that a date stands for, or the reason why it's refused,
+  unless it has an X where only level 2 allows one.
+- A date is found to have a single reading exactly when it has Xs and just one way of filling them
+  in gives a real date. A date of level 1 never has a single reading.
 
 It's also proved that once a register has been checked, the exit code is 0 or 1 only if writing the
 register and writing the report both succeeded.
 
 Only tested, by examples, on a million entries, and by comparing all that's printed for drawn
 registers with a slow model:
-- reading the CSV and finding its two columns, and that every row comes back in order with nothing
-  else changed
+- that each entry is checked with the `--leeway`, `--any-digit` and `--within` that you gave
+- reading the CSV and finding its two columns, and that every row comes back in order, with its
+  dates normalized and nothing else changed
 - finding suspected dittos, which is also tried on drawn registers with bare ditto marks in any
   columns and rows
 - which reason an impossible date is given, such as a month that doesn't exist or a day past its end
