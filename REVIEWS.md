@@ -48,3 +48,56 @@ could hurt a user. The ticket on ditto marks already accepted the rules behind 2
 7. **Redirecting onto the register destroys it.** After `tmp/main r.csv > r.csv` the shell has
    emptied the file, and the program says only that the header has no column named death. There's no
    option that saves in place.
+
+## 2027-01-06, at 2a547a3 (a second look)
+
+**One bug found.** It's a wrong location. No data is lost, and the exit code is right.
+
+### Bug: a bare ditto mark is blamed on a later line that has nothing wrong with it
+The input, with no options:
+
+    name,abode,death,burial
+    Ben,",1850-03-10,1850-03-05
+    Cy,York,1850-04-01,1850-04-03
+    Di,"Kirkgate, Leeds",1850-05-01,1850-05-03
+
+**The right answer** is to stop with a message that names line 2, which has the only bad quote.
+NOTES.md says that broken quoting "stops the run with its line number", and "so does an odd number
+of bare ditto marks". Its rule 7 says that if dittos join lines, "I'm told where". Without line 4
+the program does name line 2, and without line 2 the register passes.
+
+**The program** exits with 2, and prints only:
+
+    burial-dates: line 4: there's text after a cell's closing quote
+
+With 5,000 entries between Ben and Di it says line 5003, so she has no clue where to look. If she
+rewrites Di's cell without quotes, the blame moves on to the next quoted cell. Line 4 is also blamed
+if a second ditto follows Di, or if line 2 has `"Leeds` in place of its ditto. A real register can
+easily meet this, since any cell with a comma has to be quoted.
+
+### What I tried
+- Ditto marks among properly quoted cells, side by side, and in the date columns.
+- The report's exact wording, where the last review compared lines and kinds. With `--any-digit`,
+  367,598 dates agreed with a brute-force model in every reason and single reading. They were every
+  month and day of digits and Xs in 13 years, and every year of either sign in six forms.
+- Some eighty odd dates by hand, and exports with semicolons, tabs, `sep=,`, lone CRs or a Ctrl-Z.
+- Large registers in which every date is rewritten: with the burial column first, blank
+  rows between entries, cells of several lines, 2,000 columns, and 300 MB. Each came back exactly
+  right, in 1.6 s at worst.
+- Typing at a terminal with a pause of 70 s; both outputs on one pipe or terminal, blocking or not;
+  stopping and resuming the run; and a write that fails partway.
+- Odd file names, `/dev/stdin`, and options that are repeated or come after the file.
+
+### For the owner to decide
+These are beside the seven above. I ran each, and none breaks a written rule.
+
+8. **A stray slash turns off the check, with no note.** `1850-03-10,1849/` and `/1850-03-10,1849`
+   both exit with 0, since the slash makes an interval with an unknown end.
+9. **Some reasons mislead, though the date is rightly refused.** `18500304` is called a year beyond
+   four digits, `[illegible]` a set of dates, and `1850 see: note` a time of day.
+10. **A file with semicolons is told that it has no column named death,** though she can see one in
+    `name;death;burial`. Many spreadsheets save CSV that way, and the message doesn't mention
+    commas. A no-break space after `death` gets the same message.
+11. **The advice on dittos doesn't work for a date.** A bare ditto in the burial column is told to
+    be `do.` or `""""`. In a date column each of those is malformed, so the entry stays unchecked
+    until she writes the date out.
