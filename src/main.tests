@@ -487,6 +487,37 @@ test "a ditto mark that's left open is broken quoting, even after a pair" with s
   })
 }
 
+test "a ditto mark isn't blamed on the next quoted cell" with scenarios {
+  before = lines([`name,abode,death,burial`, `Ben,",1850-03-10,1850-03-05`])
+  sound = "Cy,York,1850-04-01,1850-04-03\n"
+  quoted = lines([`Di,"Kirkgate, Leeds",1850-05-01,1850-05-03`])
+  reason = "there's text after a cell's closing quote"
+  with_tool(() => {
+    write_file("register.csv", before + sound + quoted)
+    expect run_command("register.csv")
+      == refusal("line 2: a quote joins this line to line 4, where {reason}")
+    expect run_command("", input: before + sound.repeat(5000) + quoted)
+      == refusal("line 2: a quote joins this line to line 5003, where {reason}")
+  })
+}
+
+test "a sound cell of several lines isn't blamed for a later row's quotes" with scenarios {
+  before = "name,abode,death,burial\nAnn,\"Mill\nLane\",1850-03-01,1850-03-04\n"
+  joined = lines([
+    "",
+    `Ben,",1850-03-10,1850-03-05`,
+    `Cy,York,1850-04-01,1850-04-03`,
+    `Di,", near Leeds",1850-05-01,1850-05-03`,
+  ])
+  with_tool(() => {
+    expect run_command("", input: (before + joined).replace("\n", "\r\n")) == refusal(
+      "line 5: a quote joins this line to line 7, where an unquoted cell contains a quote"
+    )
+    expect run_command("", input: before + lines([`Ben,"Leeds" parish,1850-03-10,1850-03-15`]))
+      == refusal("line 4: there's text after a cell's closing quote")
+  })
+}
+
 test "ditto marks that hide an entry in the header stop the run" with scenarios {
   input = lines([`name,death,burial,"`, `Ben,1850-03-10,1850-03-05,"`, `Cy,1850,1851,age`])
   with_tool(() => { expect run_command("", input: input) == ditto_refusal(1, 2) })
