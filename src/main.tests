@@ -2,6 +2,7 @@
 import server/scenarios { CommandResult, run_command, start_command, write_file }
 import ./model { Days, Run }
 import ./model_ditto { Typed }
+import ./model_quoting { Broken }
 import ./model_register { Register, ditto_advice, ditto_remark }
 
 const tidy = "death,burial\n1850-03-04,1850-03-07\n"
@@ -516,6 +517,12 @@ test "a sound cell of several lines isn't blamed for a later row's quotes" with 
     expect run_command("", input: before + lines([`Ben,"Leeds" parish,1850-03-10,1850-03-15`]))
       == refusal("line 4: there's text after a cell's closing quote")
   })
+}
+
+test "however the quoting is broken, I'm told where its row starts" (broken: Broken)
+    with scenarios {
+  (input, message) = broken.predict()
+  with_tool(() => { expect run_command("", input: input) == refusal(message) })
 }
 
 test "ditto marks that hide an entry in the header stop the run" with scenarios {
