@@ -29,6 +29,7 @@
 13. No entry is both late and a conflict, and `--within` never adds or removes a conflict.
 14. `--within` never changes the normalized register.
 15. Without `--within`, no entry is late, and the output, report and exit code owe nothing to it.
+16. When broken quoting stops the run, I'm told the line on which the broken row starts.
 
 Rules 1, 4, 5, 9 and 12 are about entries whose dates can be told apart. One with a suspected ditto,
 or with more or fewer cells than the header, is reported for that alone, and is neither checked nor
@@ -82,5 +83,7 @@ changed.
 - Broken CSV quoting, or text that isn't UTF-8, stops the run with its line number, and no register
   is printed. So does an odd number of bare ditto marks, which leaves a quote open. Entries that
   earlier marks joined are reported once that's mended.
+- A CR with no LF after it, outside quotes, is reported as broken quoting is. A quote that's never
+  closed is found on the line where it opens, which may be below its row's first line.
 - A report's line number is that of the line on which the entry starts. It quotes a refused date as
   it was written, and a valid one as it was normalized.

@@ -105,6 +105,11 @@ An entry with a suspected ditto gets one `malformed` line in the report, which g
 last lines. It counts as one entry and one other problem. None of its lines is checked, and they
 come back byte for byte. A suspected ditto in the header stops the run, with exit code 2.
 
+So does broken quoting, which a bare `"` often causes. The message names the line on which the
+broken row starts, and then the line where the quoting fails, if that's a later one:
+
+    burial-dates: line 2: a quote joins this line to line 4, where there's text after a cell's closing quote
+
 The rule has two limits:
 - A real remark of several lines that begins with a comma or a line break is reported too.
 - A stray quote before a word, as in `"Leeds`, can still take in the rows up to the next quote
@@ -161,6 +166,7 @@ registers with a slow model:
   dates normalized and nothing else changed
 - finding suspected dittos, which is also tried on drawn registers with bare ditto marks in any
   columns and rows
+- the lines that are named for broken quoting, on drawn registers that are broken in each way
 - which reason an impossible date is given, such as a month that doesn't exist or a day past its end
 - the report: that each finding gets its line, with the right line number and wording, and the
   summary and the choice of exit code

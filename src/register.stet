@@ -20,7 +20,7 @@ pub data Cells { death: Text, burial: Text }
 // Why the file as a whole can't be checked.
 pub type Unreadable =
   | not_utf8(line: Int)
-  | not_csv(csv.ParseError)
+  | not_csv(row_line: Int, csv.ParseError)
   | ditto_in_header(line: Int, last_line: Int)
   | missing_column(Event)
   | repeated_column(Event)
@@ -32,12 +32,6 @@ pub fn check(
   within: DayCount? = none,
 ) -> Checked fails Unreadable {
   text = contents.utf8() else fail Unreadable.not_utf8(first_line_not_utf8(contents))
-  check_text(text, leeway, x_rule, within) catch csv.ParseError(error) {
-    fail Unreadable.not_csv(error)
-  }
-}
-
-fn check_text(text: Str, leeway: Leeway?, x_rule: XRule, within: DayCount?) -> Checked {
   var rows = csv.reader(text, ',')
   header: List<Text> = if next_filled_row(edit rows) { copy rows.row } else { [] }
   if header.any(cell => is_suspected_ditto(cell)) {
@@ -76,12 +70,8 @@ fn check_text(text: Str, leeway: Leeway?, x_rule: XRule, within: DayCount?) -> C
     }
   }
 
-  normalized = csv.with_changes(
-    text,
-    csv.Writer.for_programs(','),
-    changes,
-  ) catch csv.MissingRow(_) {
-    panic("each change is to a row that was just read")
+  normalized = csv.with_changes(text, csv.Writer.for_programs(','), changes) catch _ {
+    panic("the whole text was just read, and each change is to one of its rows")
   }
 
   Checked { normalized, entry_count, remarks }
@@ -89,11 +79,12 @@ fn check_text(text: Str, leeway: Leeway?, x_rule: XRule, within: DayCount?) -> C
 
 // A row whose cells are all blank is neither the header nor an entry.
 fn next_filled_row(edit rows: csv.Reader) -> Bool {
-  while rows.next() {
+  loop {
+    // The error has the line on which the reader gave up, which may be far below the stray quote.
+    has_row = rows.next() catch error { fail Unreadable.not_csv(rows.line, error) }
+    if not has_row { return false }
     if not rows.row.all(cell => cell.is_blank()) { return true }
   }
-
-  false
 }
 
 const padding = ascii_set(" \t")

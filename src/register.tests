@@ -67,7 +67,7 @@ test "a file that can't be read as a register is refused" {
   expect check(each("", "name,burial\n", "1850,1850\n"), none) fails :missing_column(:death)
   expect check("death,buried\n", none) fails :missing_column(:burial)
   expect check("death,burial,Death\n", none) fails :repeated_column(:death)
-  expect check("death,burial\n1850,\"1850\n", none) fails :not_csv(csv.ParseError {
+  expect check("death,burial\n1850,\"1850\n", none) fails :not_csv(2, csv.ParseError {
     line: 2,
     kind: :unclosed_quote,
   })

@@ -90,7 +90,9 @@ fn quote(cells: Cells, event: Event) -> Text {
 pub fn describe_unreadable(unreadable: Unreadable) -> Text {
   match unreadable {
     :not_utf8(line) => "line {line}: the text isn't UTF-8"
-    :not_csv(error) => "line {error.line}: {error.kind.message()}"
+    :not_csv(line, error) if error.line > line =>
+      "line {line}: a quote joins this line to line {error.line}, where {error.kind.message()}"
+    :not_csv(line, error) => "line {line}: {error.kind.message()}"
     :ditto_in_header(line, last_line) =>
       "line {line}: {ditto_joins(line, last_line)} into the header. {ditto_advice}"
     :missing_column(event) => "the header has no column named {event.name}"
