@@ -289,9 +289,23 @@ test "a rough date can be late, and a blank or refused one can't" with scenarios
   })
 }
 
+fn late_note(line: Int, burial: Str, days: Str, death: Str) -> Text {
+  "line {line}: note: give --leeway to decide whether burial \"{burial}\" is more than {days} "
+    + "after death \"{death}\""
+}
+
 test "doubt needs leeway to prove a burial late" with scenarios {
   with_tool(() => {
-    expect_clean("--within 7", ["1850-03-04?,1950-03-07", "1850-03-04,1950-03-07~/1951"])
+    input = lines(["death,burial", "1850-03-04?,1950-03-07", "1850-03-04,1950-03-07~/1951"])
+    expect run_command("--within 7", input: input) == CommandResult {
+      stdout: input,
+      stderr: lines([
+        late_note(2, "1950-03-07", "7 days", "1850-03-04?"),
+        late_note(3, "1950-03-07~/1951", "7 days", "1850-03-04"),
+        `2 entries: 0 burials before death, 0 other problems, 2 notes`,
+      ]),
+    }
+
     expect_problems(
       "--within 7 --leeway 3",
       ["1850-03-01~,1850-03-14?", "1850-03-01~,1850-03-15?"],
@@ -300,6 +314,40 @@ test "doubt needs leeway to prove a burial late" with scenarios {
         `2 entries: 0 burials before death, 1 other problem, 0 notes`,
       ],
     )
+  })
+}
+
+test "a mark doesn't hide a burial that's late as written" with scenarios {
+  input = lines([
+    "name,death,burial", "Ann,1850-03-04?,1950-03-07", "Ben,1850-03-04?,1850-04-03",
+    "Cy,1850-03-04,1850-04-04~", "Di,1850?/..,1950",
+  ])
+  report = lines([
+    late_note(2, "1950-03-07", "30 days", "1850-03-04?"),
+    late_note(4, "1850-04-04~", "30 days", "1850-03-04"),
+    `4 entries: 0 burials before death, 0 other problems, 2 notes`,
+  ])
+  with_tool(() => {
+    expect run_command("--within 30", input: input)
+      == CommandResult { stdout: input, stderr: report }
+  })
+}
+
+test "a note that asks for leeway stands where the late line would" with scenarios {
+  ben = "Ben,1850-03-01?/1850-03-04,1850-03-06/1850-03-09~"
+  input = lines(["name,death,burial", "Ann,1850-11-3x ?~,1850-12-02", ben])
+  with_tool(() => {
+    expect run_command("--any-digit --within 1", input: input) == CommandResult {
+      exit_code: 1,
+      stdout: lines(["name,death,burial", "Ann,1850-11-3X%,1850-12-02", ben]),
+      stderr: lines([
+        `line 2: note: death "1850-11-3X%" can only be "1850-11-30%"`,
+        late_note(2, "1850-12-02", "1 day", "1850-11-3X%"),
+        `line 3: late: burial "1850-03-06/1850-03-09~" is more than 1 day after death `
+          + `"1850-03-01?/1850-03-04"`,
+        `2 entries: 0 burials before death, 1 other problem, 2 notes`,
+      ]),
+    }
   })
 }
 
