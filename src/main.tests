@@ -398,10 +398,10 @@ test "every row comes back in order, and each remark has its line" (
   })
 }
 
-// The report's lines, apart from its summary and those about late entries.
+// The report's lines, apart from its summary and those about entries that are or may be late.
 fn other_remarks(ran: CommandResult) -> List<Text> {
   remarks = ran.stderr.lines().filter(line => line.starts_with("line "))
-  remarks.filter(line => not line.contains(": late: ")).map(line => copy line)
+  remarks.filter(line => not line.contains(" after death ")).map(line => copy line)
 }
 
 test "--within changes neither the register nor any other remark" (
@@ -416,7 +416,7 @@ test "--within changes neither the register nor any other remark" (
     strict = run_command(Run { ..run, within }.arguments(leeway), input: input)
     expect strict.stdout == plain.stdout
     expect other_remarks(strict) == other_remarks(plain)
-    expect not plain.stderr.contains(": late: ")
+    expect not plain.stderr.contains(": late: ") and not plain.stderr.contains(" after death ")
   })
 }
 

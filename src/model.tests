@@ -399,15 +399,25 @@ fn order_remark(death: Cell, burial: Cell, run: Run, leeway: Days?) -> Text? {
   }
 }
 
+fn is_late(died: When, buried: When, allowed: Days, run: Run, leeway: Days?) -> Bool {
+  died.latest(run, leeway) is some(latest)
+    and buried.earliest(run, leeway) is some(earliest)
+    and earliest > latest + allowed
+}
+
 fn late_remark(death: Cell, burial: Cell, run: Run, leeway: Days?) -> Text? {
   allowed = try run.within
   (died, buried) = (try death.valid(run, leeway), try burial.valid(run, leeway))
-  last_day_in_time = (try died.latest(run, leeway)) + allowed
-  if (try buried.earliest(run, leeway)) <= last_day_in_time { return none }
-
   days: Text = if allowed == 1 { "1 day" } else { "{allowed} days" }
-  "late: {burial.quoted("burial", run, leeway)} is more than {days} "
+  gap = "{burial.quoted("burial", run, leeway)} is more than {days} "
     + "after {death.quoted("death", run, leeway)}"
+  if is_late(died, buried, allowed, run, leeway) {
+    "late: {gap}"
+  } else if leeway is none and is_late(died, buried, allowed, run, 0) {
+    "note: give --leeway to decide whether {gap}"
+  } else {
+    none
+  }
 }
 
 // The report's lines about one entry, without their line number.
@@ -459,6 +469,20 @@ test "a burial turns late on the day that the model says" (
     burial = Sample { offset, form: :day, mark, blots: :clean }
     expect_as_modeled(:dated(:on(death)), :dated(:on(burial)), run, leeway)
   }
+}
+
+// This asks nothing of the model but the text of the dates.
+test "no mark hides a conflict or a late burial in silence" (
+  death: Sample,
+  burial: Sample,
+  era: Era,
+  within: Days,
+) {
+  run = Run { era, any_digit: false, within }
+  plain = "death,burial\n{death.digits(run)},{burial.digits(run)}"
+  marked = "death,burial\n\"{death.written(run)}\",\"{burial.written(run)}\""
+  expect register.check(marked, none, :level_1, within).remarks.size
+    == register.check(plain, none, :level_1, within).remarks.size
 }
 
 test "a flawed date is left as written, and reported with its reason" (
