@@ -1,9 +1,7 @@
 # Notes
 
 ## Open questions about the spec
-- With `--within` and no `--leeway`, should an entry that's late as written, but for a mark, get a
-  note that asks for a leeway, as a doubtful conflict does? By rule 2 it isn't late, and the ticket
-  names no note. So for now a death on `1850-03-04?` with a burial on `1950-03-07` gets no line.
+None.
 
 ## Rules that must always hold
 1. A burial is flagged exactly when its latest possible day is before the earliest possible day of
@@ -30,10 +28,12 @@
 14. `--within` never changes the normalized register.
 15. Without `--within`, no entry is late, and the output, report and exit code owe nothing to it.
 16. When broken quoting stops the run, I'm told the line on which the broken row starts.
+17. With `--within` and no `--leeway`, an entry that only a mark keeps from being late always gets a
+    note.
 
-Rules 1, 4, 5, 9 and 12 are about entries whose dates can be told apart. One with a suspected ditto,
-or with more or fewer cells than the header, is reported for that alone, and is neither checked nor
-changed.
+Rules 1, 4, 5, 9, 12 and 17 are about entries whose dates can be told apart. One with a suspected
+ditto, or with more or fewer cells than the header, is reported for that alone, and is neither
+checked nor changed.
 
 ## Other rules that a user would notice
 - Dates are Gregorian. So `1700-02-29` is impossible, a death on `1749-12-28` with a burial on
@@ -69,7 +69,7 @@ changed.
   either is open or unknown, or has a mark and no leeway was given, the entry is never late. Leeway
   widens a marked date just as it does for a conflict.
 - A late entry's line comes after its other lines, and counts as one other problem. It gives DAYS in
-  plain digits, as in `1000 days`.
+  plain digits, as in `1000 days`. So does the note that stands in its place to ask for a leeway.
 - The DAYS of `--within`, like that of `--leeway`, is a bad command line if it's 2^63 or more.
 - An interval is impossible if its end definitely precedes its start, by the same rule as a
   conflict. If that depends on a leeway that wasn't given, it's accepted with a note.

@@ -91,9 +91,13 @@ changes neither the normalized register nor the conflicts.
 The two dates that are compared are the death's end and the burial's start. A mark on either widens
 it by the leeway, as it does for a conflict. An entry is never late if:
 - either of the two is open or unknown, as for a death in `1850/..` or a burial in `/1950`
-- either has a mark and you gave no `--leeway`. No note tells you of this, so give both options if
-  your register has marks
+- either has a mark and you gave no `--leeway`
 - it isn't checked for a conflict, as when a date is blank or refused
+
+If it's late as the dates are written, and only a mark with no `--leeway` keeps it from being
+called so, it gets a note in place of that line:
+
+    line 2: note: give --leeway to decide whether burial "1950-03-07" is more than 30 days after death "1850-03-04?"
 
 ### Ditto marks
 

@@ -23,6 +23,7 @@ pub type Finding =
   | burial_before_death
   | order_needs_leeway
   | late_burial(DayCount)
+  | lateness_needs_leeway(DayCount)
 
 // Takes the two cells as the archivist wrote them, so that the claims reach from her text to the
 // findings. `within` is how soon she expects a burial, if she has said.
@@ -197,7 +198,10 @@ fn Entry.findings(self, leeway: Leeway?, x_rule: XRule, within: DayCount?) -> Li
 
   var findings = @death.findings(:death, leeway, x_rule) + @burial.findings(:burial, leeway, x_rule)
   if @order_finding(leeway) is some(finding) { findings.push(finding) }
-  if within is some(days) and @is_late(days, leeway) { findings.push(:late_burial(days)) }
+  if within is some(days) and @late_finding(days, leeway) is some(finding) {
+    findings.push(finding)
+  }
+
   findings
 }
 
@@ -235,12 +239,18 @@ fn Entry.order_finding(self, leeway: Leeway?) -> Finding? {
   }
 }
 
-fn Entry.is_late(self, days: DayCount, leeway: Leeway?) -> Bool {
-  @death.reading is :valid(death)
-    and @burial.reading is :valid(burial)
-    and death.end is some(latest_death)
-    and burial.start is some(earliest_burial)
-    and order.precedes_by_more_than(latest_death, earliest_burial, days, leeway)
+fn Entry.late_finding(self, days: DayCount, leeway: Leeway?) -> Finding? {
+  :valid(death) = @death.reading else return none
+  :valid(burial) = @burial.reading else return none
+  latest_death = try death.end
+  earliest_burial = try burial.start
+  if order.precedes_by_more_than(latest_death, earliest_burial, days, leeway) {
+    :late_burial(days)
+  } else if order.needs_leeway(latest_death, earliest_burial, leeway, days) {
+    :lateness_needs_leeway(days)
+  } else {
+    none
+  }
 }
 
 // The cell is a valid date or interval, and this is the span that it stands for.

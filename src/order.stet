@@ -31,9 +31,12 @@ pub fn precedes_by_more_than(a: Date, b: Date, days: DayCount, leeway: Leeway?) 
   }
 }
 
-// Is `a` before `b` as they're written, with only the lack of a leeway leaving that unsettled?
-pub fn needs_leeway(a: Date, b: Date, leeway: Leeway?) -> Bool {
-  leeway is none and definitely_precedes(a, b, 0) and not definitely_precedes(a, b, none)
+// Is `a` more than `days` before `b` as they're written, with only the lack of a leeway leaving
+// that unsettled?
+pub fn needs_leeway(a: Date, b: Date, leeway: Leeway?, days: DayCount = 0) -> Bool {
+  leeway is none
+    and precedes_by_more_than(a, b, days, 0)
+    and not precedes_by_more_than(a, b, days, none)
 }
 
 pub spec fn has_limits(date: Date, leeway: Leeway?) -> Bool {

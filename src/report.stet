@@ -41,8 +41,8 @@ fn kind_of(remark: Remark) -> Kind {
       :refused(_, :impossible(_)) => :impossible
       :refused(_, :unsupported(_)) => :unsupported
       :refused(_, :malformed(_)) => :malformed
-      :blank(_) | :single_reading(_, _, _) | :interval_needs_leeway(_) | :order_needs_leeway =>
-        :note
+      :blank(_) | :single_reading(_, _, _) => :note
+      :interval_needs_leeway(_) | :order_needs_leeway | :lateness_needs_leeway(_) => :note
     }
   }
 }
@@ -74,11 +74,15 @@ fn describe_finding(cells: Cells, finding: Finding) -> Text {
     :order_needs_leeway =>
       "give --leeway to decide the order of {quote(cells, :death)} and {quote(cells, :burial)}"
     :burial_before_death => "{quote(cells, :burial)} is before {quote(cells, :death)}"
-    :late_burial(days) => {
-      unit = if days == 1 { "day" } else { "days" }
-      "{quote(cells, :burial)} is more than {days} {unit} after {quote(cells, :death)}"
-    }
+    :late_burial(days) => describe_lateness(cells, days)
+    :lateness_needs_leeway(days) =>
+      "give --leeway to decide whether {describe_lateness(cells, days)}"
   }
+}
+
+fn describe_lateness(cells: Cells, days: Int) -> Text {
+  unit = if days == 1 { "day" } else { "days" }
+  "{quote(cells, :burial)} is more than {days} {unit} after {quote(cells, :death)}"
 }
 
 // A cell may hold a line break or a terminal's escape code, and neither may reach the report.
