@@ -49,6 +49,29 @@ test "each kind of remark has its line, its column and its reason" with scenario
   })
 }
 
+test "words aren't called a set of dates or a time of day" with scenarios {
+  input = lines([
+    "name,death,burial",
+    "Ann,[illegible],1850 see: note",
+    "Ben,[c. 1850],[...]",
+    "Cy,[185x..1861],1850-03-04 9:30",
+  ])
+  usual = "expected YYYY, YYYY-MM or YYYY-MM-DD, with X for unspecified digits"
+  report = lines([
+    "line 2: malformed: death \"[illegible]\": {usual}",
+    "line 2: malformed: burial \"1850 see: note\": {usual}",
+    "line 3: malformed: death \"[c. 1850]\": {usual}",
+    "line 3: malformed: burial \"[...]\": {usual}",
+    `line 4: unsupported: death "[185x..1861]": sets of dates aren't supported`,
+    `line 4: unsupported: burial "1850-03-04 9:30": times of day aren't supported`,
+    `3 entries: 0 burials before death, 6 other problems, 0 notes`,
+  ])
+  with_tool(() => {
+    expect run_command("", input: input)
+      == CommandResult { exit_code: 1, stdout: input, stderr: report }
+  })
+}
+
 test "a bad start doesn't hide an interval's bad end" with scenarios {
   input = "death,burial\n1853-21/1853-02-30,1853-02-30/1853-13-01\n"
   report = lines([
