@@ -44,6 +44,10 @@ checked nor changed.
 - An unsupported date isn't checked any further, so `1850-02-30T10:00` isn't called impossible.
   Without `--any-digit`, nor is `185X-13`, and a death on `1850-03-1X` with a burial in `1840` isn't
   called a conflict.
+- Text that begins with `[` or `{` is called a set only if it has a digit, and no English letter but
+  X in either case. Text after a date and a space is called a time only if it has a colon between
+  two digits. Each side of a slash is judged by itself. The rest is malformed, as other words are:
+  `[illegible]` is told what's expected, and `[illégible]` that EDTF doesn't use a character in it.
 - With `--any-digit`, any digit may be X. A date's earliest and latest possible days are the first
   and last real days that agree with its digits.
 - A minus sign means the year -0001 or earlier. So `-00X0` ends in -0010, and `-0000-03-1X` is

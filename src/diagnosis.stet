@@ -39,7 +39,7 @@ pub fn diagnose(text: Str, problem: Problem, x_rule: XRule) -> Problem {
     return :unsupported(:inner_mark)
   }
 
-  if text.first_bytes(1) is "[" | "\{" { return :unsupported(:set) }
+  if is_set(text) { return :unsupported(:set) }
   if has_significant_digits(date) { return :unsupported(:significant_digits) }
   if has_short_fields(fields) { return :malformed(:too_few_digits) }
   if not text.is_ascii() { return :malformed(:not_ascii) }
@@ -64,7 +64,23 @@ fn has_long_year(text: Str) -> Bool {
 fn has_time_of_day(date: Str) -> Bool {
   rest = date.trim_start_chars(date_characters)
   if rest.size == date.size { return false }
-  (rest.starts_with("T") and rest.skip(1, digits) > 1) or (rest.starts_with(" ") and rest.has(':'))
+  (rest.starts_with("T") and rest.skip(1, digits) > 1)
+    or (rest.starts_with(" ") and has_colon_between_digits(rest))
+}
+
+fn has_colon_between_digits(text: Str) -> Bool {
+  for at in 0..text.size {
+    if text.bytes[at..] is ['0'..='9', ':', '0'..='9', ..] { return true }
+  }
+
+  false
+}
+
+// As in [185X..1861]. Brackets also hold a transcriber's words, as in [illegible] or [c. 1850].
+fn is_set(text: Str) -> Bool {
+  text.first_bytes(1) is "[" | "\{"
+    and text.bytes.any(c => c.is_digit())
+    and not text.bytes.any(c => c.is_letter() and c != 'X')
 }
 
 // As in 1950S2.
