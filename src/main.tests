@@ -469,6 +469,24 @@ test "what can't be read prints no register, and exits with 2" with scenarios {
   })
 }
 
+fn near_miss(column: Str, shown: Str) -> CommandResult {
+  refusal(
+    "the header has no column named {column}, only \"{shown}\". "
+      + "Put commas between the columns, and name this one just {column}"
+  )
+}
+
+test "a missing column's name is pointed out in the first cell that has it" with scenarios {
+  with_tool(() => {
+    expect run_command("", input: "name;death;burial\nAnn;1850-03-01;1850-03-04\n")
+      == near_miss("death", "name;death;burial")
+    expect run_command(
+      "",
+      input: "name,Death,Date of Burial,burial place\nAnn,1850-03-01,1850-03-04,Leeds\n",
+    ) == near_miss("burial", "Date of Burial")
+  })
+}
+
 fn ditto_line(first: Int, last: Int) -> Text { "line {first}: {ditto_remark(first, last)}" }
 
 fn ditto_refusal(first: Int, last: Int) -> CommandResult {
