@@ -2,6 +2,7 @@
 import server/scenarios { CommandResult, run_command, start_command, write_file }
 import ./model { Days, Run }
 import ./model_ditto { Typed }
+import ./model_header { Heading }
 import ./model_quoting { Broken }
 import ./model_register { Register, ditto_advice, ditto_remark }
 
@@ -484,6 +485,17 @@ test "a missing column's name is pointed out in the first cell that has it" with
       "",
       input: "name,Death,Date of Burial,burial place\nAnn,1850-03-01,1850-03-04,Leeds\n",
     ) == near_miss("burial", "Date of Burial")
+  })
+}
+
+test "I'm never just told that a column is missing, if I can see its name" (headings: List<Heading>)
+    with scenarios {
+  with_tool(() => {
+    ran = run_command("", input: model_header.header(headings))
+    match model_header.complaint(headings) {
+      some(message) => expect ran == refusal(message)
+      none => expect ran.exit_code == 0
+    }
   })
 }
 
