@@ -83,7 +83,9 @@ checked nor changed.
 - A row whose cells are all blank is kept, and is neither the header nor an entry, even if one of
   them holds a line break.
 - A suspected ditto in the header is reported in place of a missing or repeated column.
-- The header's `death` and `burial` may be in any case, and each must appear just once.
+- The header's `death` and `burial` may be in any case, and each must appear just once. If one is
+  missing, the message quotes the first cell that contains its name, in any case. Only one column is
+  complained of, and `death` comes first.
 - Broken CSV quoting, or text that isn't UTF-8, stops the run with its line number, and no register
   is printed. So does an odd number of bare ditto marks, which leaves a quote open. Entries that
   earlier marks joined are reported once that's mended.

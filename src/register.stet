@@ -23,6 +23,7 @@ pub type Unreadable =
   | not_csv(row_line: Int, csv.ParseError)
   | ditto_in_header(line: Int, last_line: Int)
   | missing_column(Event)
+  | misnamed_column(Event, heading: Text)
   | repeated_column(Event)
 
 pub fn check(
@@ -101,12 +102,19 @@ fn last_line(rows: csv.Reader) -> Int { rows.line + rows.row.sum(cell => cell.co
 
 fn find_column(header: [Text], event: Event) -> Size {
   column =
-    header.find_where(name => is_column_for(name, event)) else fail Unreadable.missing_column(event)
+    header.find_where(name => is_column_for(name, event)) else fail why_missing(header, event)
   if header[column + 1..].any(name => is_column_for(name, event)) {
     fail Unreadable.repeated_column(event)
   }
 
   column
+}
+
+fn why_missing(header: [Text], event: Event) -> Unreadable {
+  match header.first_where(name => name.lower_ascii().contains(event.name)) {
+    some(heading) => :misnamed_column(event, heading)
+    none => :missing_column(event)
+  }
 }
 
 fn is_column_for(name: Str, event: Event) -> Bool { name.trim().equals_no_case_ascii(event.name) }

@@ -85,11 +85,13 @@ fn describe_lateness(cells: Cells, days: Int) -> Text {
   "{quote(cells, :burial)} is more than {days} {unit} after {quote(cells, :death)}"
 }
 
-// A cell may hold a line break or a terminal's escape code, and neither may reach the report.
 fn quote(cells: Cells, event: Event) -> Text {
   text = if event is :death { cells.death } else { cells.burial }
-  "{event.name} \"{printf.replace_control_chars(text)}\""
+  "{event.name} {in_quotes(text)}"
 }
+
+// A cell may hold a line break or a terminal's escape code, and neither may reach the report.
+fn in_quotes(cell: Str) -> Text { "\"{printf.replace_control_chars(cell)}\"" }
 
 pub fn describe_unreadable(unreadable: Unreadable) -> Text {
   match unreadable {
@@ -100,6 +102,9 @@ pub fn describe_unreadable(unreadable: Unreadable) -> Text {
     :ditto_in_header(line, last_line) =>
       "line {line}: {ditto_joins(line, last_line)} into the header. {ditto_advice}"
     :missing_column(event) => "the header has no column named {event.name}"
+    :misnamed_column(event, heading) =>
+      "the header has no column named {event.name}, only {in_quotes(heading)}. "
+        + "Put commas between the columns, and name this one just {event.name}"
     :repeated_column(event) => "the header has more than one column named {event.name}"
   }
 }
