@@ -14,7 +14,11 @@ None.
    guessed at.
 6. Every entry comes back, in order. Whatever isn't a valid date comes back just as I wrote it.
 7. If bare ditto marks join lines of my register into one entry or into its header, in whichever
-   columns and however many rows apart, I'm told where, and the exit code is never 0.
+   columns and however many rows apart, I'm told where, and the exit code is never 0. That holds
+   only if the quote that opens the join is followed, after any spaces or tabs, by a comma or the
+   end of its line. With anything else after it, as in `" Smith`, `"?`, `"""` or a quote before a
+   no-break space, the lines may pass as one row, with exit code 0. Lines that join into a row of
+   blank cells pass too.
 8. The ditto rule makes no difference to the output, report or exit code of a register that has no
    suspected ditto.
 9. With `--any-digit`, a date with X is judged by exactly the real days that agree with its digits.

@@ -114,10 +114,16 @@ broken row starts, and then the line where the quoting fails, if that's a later 
 
     burial-dates: line 2: a quote joins this line to line 4, where there's text after a cell's closing quote
 
-The rule has two limits:
+The rule has these limits:
 - A real remark of several lines that begins with a comma or a line break is reported too.
-- A stray quote before a word, as in `"Leeds`, can still take in the rows up to the next quote
-  unnoticed.
+- It notices a quote only if that's followed, after any spaces or tabs, by a comma or the end of its
+  line. With anything else after it, a quote can take in the rows up to the next one unnoticed. That
+  includes a word (`"Leeds`, or `" Smith` above `John "`), a mark of doubt (`"?`), more quotes
+  (`"""`) and a no-break space. Those rows may pass as one entry, or as the header, with exit code
+  0, even if one of them is a conflict.
+- Lines that join into a row of blank cells aren't reported, or counted as an entry.
+
+So **compare the summary's count of entries with your own.** If it's lower, look for a stray quote.
 
 ## What's proved, and what's tested
 

@@ -582,6 +582,19 @@ test "a long remark, a leading comma and a quoted ditto are ordinary cells" with
   })
 }
 
+// README.md and NOTES.md give this limit, so they have to change if it does.
+test "a quote before anything else joins entries, and only their count shows it" with scenarios {
+  (first, second) = each((`" Smith`, `John "`), (`"?`, `"`), (`"""`, `"""`), ("\"\u{a0}", `"`))
+  input =
+    lines(["name,death,burial", "{first},1850-03-10,1850-03-05", "{second},1850-04-01,1850-04-03"])
+  with_tool(() => {
+    expect run_command("", input: input) == CommandResult {
+      stdout: input,
+      stderr: "1 entry: 0 burials before death, 0 other problems, 0 notes\n",
+    }
+  })
+}
+
 test "a ditto mark that's left open is broken quoting, even after a pair" with scenarios {
   input = lines([`name,death,burial`, `",1850,1851`, `",1850,1851`, `",1850,1851`])
   with_tool(() => {
