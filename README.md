@@ -149,6 +149,11 @@ For any two cells and any options, it's proved that:
   earliest possible day is more than DAYS days after the death's latest. That compares the death's
   end with the burial's start. It's never late if some days that fit those two dates are in time, or
   if either has a mark and no leeway is given.
+- An entry gets the note that asks for a leeway to decide whether it's late exactly when
+  `--within DAYS` is given and `--leeway` isn't, both cells are accepted, the burial's start is more
+  than DAYS days after the death's end as they're written, and either of those two has a mark. So
+  with no leeway, an entry whose dates would be late with some leeway is either late or has that
+  note, and never both.
 - No entry is both late and a conflict. `--within` changes neither whether it's a conflict nor the
   two cells that come back.
 - Seasons (`1850-21` to `1850-41`, `185X-21`, and with `--any-digit`, `1850-2X` to `1850-4X`), times
@@ -172,20 +177,20 @@ register and writing the report both succeeded.
 Only tested, by examples, on a million entries, and by comparing all that's printed for drawn
 registers with a slow model:
 - that each entry is checked with the `--leeway`, `--any-digit` and `--within` that you gave
-- reading the CSV and finding its two columns, and that every row comes back in order, with its
-  dates normalized and nothing else changed
+- reading the CSV, finding its two columns or saying why one is missing, and that every row comes
+  back in order, with its dates normalized and nothing else changed
 - finding suspected dittos, which is also tried on drawn registers with bare ditto marks in any
   columns and rows
 - the lines that are named for broken quoting, on drawn registers that are broken in each way
 - which reason an impossible date is given, such as a month that doesn't exist or a day past its end
 - the report: that each finding gets its line, with the right line number and wording, and the
   summary and the choice of exit code
-- that a late entry's line comes last, and that `--within` leaves the rest of the register and the
-  report's other remarks as they were
-- the notes, about blank dates, leeway that wasn't given and single readings, and the reading that
-  such a note gives
+- that a late entry's line, or the note in its place, comes last, and that `--within` leaves the
+  rest of the register and the report's other remarks as they were
+- the other notes, about blank dates, leeway that wasn't given and single readings, and the reading
+  that such a note gives
 - the other reasons for a refusal, such as level 2's forms, a time after a space or after a date
-  with X, and what's malformed
+  with X, and what's malformed, such as words in brackets
 
 It isn't proved that the program never panics. The tests also try it on damaged input.
 

@@ -89,6 +89,27 @@ pub fn Entry.check(
 
   claim not (is_late and is_flagged)
 
+  // The note that asks for a leeway is given just when they're late as written, but for a mark.
+  claim every days: DayCount {
+    result.1.has(:lateness_needs_leeway(days))
+      == (within == days and leeway is none and any died: Span, buried: Span {
+        is_valid_as(death, died, leeway, x_rule)
+          and is_valid_as(burial, buried, leeway, x_rule)
+          and is_late_but_for_a_mark(died, buried, days)
+      })
+  }
+
+  // Leaving out the leeway never hides a burial that some leeway would show to be late.
+  claim every died: Span, buried: Span, other: Leeway {
+    if leeway is none
+        and within is some(days)
+        and is_valid_as(death, died, leeway, x_rule)
+        and is_valid_as(burial, buried, leeway, x_rule)
+        and is_buried_late(died, buried, days, other) {
+      is_late != result.1.has(:lateness_needs_leeway(days))
+    }
+  }
+
   // No impossible or unsupported date goes unreported, whatever else is wrong with the entry.
   claim reports_each_date(result.1, :death, spelling.normal_spelling(death.bytes), x_rule)
   claim reports_each_date(result.1, :burial, spelling.normal_spelling(burial.bytes), x_rule)
@@ -191,6 +212,15 @@ fn Entry.findings(self, leeway: Leeway?, x_rule: XRule, within: DayCount?) -> Li
         and is_buried_late(died, buried, days, leeway))
   }
 
+  claim every days: DayCount {
+    result.has(:lateness_needs_leeway(days))
+      == (within == days
+        and leeway is none
+        and @death.reading is :valid(died)
+        and @burial.reading is :valid(buried)
+        and is_late_but_for_a_mark(died, buried, days))
+  }
+
   claim every problem: Problem {
     result.has(:refused(:death, problem)) == @death.has_problem(problem)
       and result.has(:refused(:burial, problem)) == @burial.has_problem(problem)
@@ -281,6 +311,14 @@ spec fn is_buried_late(death: Span, burial: Span, days: Int, leeway: Leeway?) ->
     and order.has_limits(died, leeway)
     and order.has_limits(buried, leeway)
     and order.earliest(buried, leeway) > order.latest(died, leeway) + days
+}
+
+// The burial's start is more than `days` after the death's end as written, and either has a mark.
+spec fn is_late_but_for_a_mark(death: Span, burial: Span, days: Int) -> Bool {
+  death.end is some(died)
+    and burial.start is some(buried)
+    and buried.period.first.number() - died.period.last.number() > days
+    and (died.is_doubtful or buried.is_doubtful)
 }
 
 // With more than one slash, as in 04/03/1850, there's no telling what the dates are.
