@@ -71,3 +71,22 @@ cmp in out
 test "$(grep -c '^line [0-9]*[13579]: late: burial "1850-04-11" ' err)" -eq 500000
 test "$(tail -n 1 err)" = \
   '1,000,000 entries: 0 burials before death, 500,000 other problems, 0 notes'
+
+# With no leeway, each of those is late but for its mark.
+"$PROGRAM" --within 7 in > out 2> err
+cmp in out
+test "$(grep -c '^line [0-9]*: note: give --leeway .* more than 7 days after ' err)" -eq 1000000
+test "$(tail -n 1 err)" = \
+  '1,000,000 entries: 0 burials before death, 0 other problems, 1,000,000 notes'
+
+# A ditto mark, a million lines above the next quoted cell.
+awk 'BEGIN {
+  print "name,death,burial"
+  for (i = 0; i < 1000000; i++) print (i ? "Ann" : "\"") ",1850,1851"
+  print "\"Bell, Ann\",1850,1851"
+}' > in
+code=0
+"$PROGRAM" in > out 2> err || code=$?
+test "$code" = 2
+test ! -s out
+grep -q '^burial-dates: line 2: a quote joins this line to line 1000002, where ' err
