@@ -114,7 +114,7 @@ broken row starts, and then the line where the quoting fails, if that's a later 
 
     burial-dates: line 2: a quote joins this line to line 4, where there's text after a cell's closing quote
 
-The rule has these limits:
+The rule for suspected dittos has these limits:
 - A real remark of several lines that begins with a comma or a line break is reported too.
 - It notices a quote only if that's followed, after any spaces or tabs, by a comma or the end of its
   line. With anything else after it, a quote can take in the rows up to the next one unnoticed. That
