@@ -14,6 +14,18 @@ fn with_tool(scene: fn()) {
 
 fn lines(texts: [Str]) -> Text { texts.join("\n") + "\n" }
 
+fn run_tool(arguments: Str, input: [u8]) -> CommandResult {
+  var ran = CommandResult {}
+  with_tool(() => { ran = run_command(arguments, input: input) })
+  ran
+}
+
+// A run that prints this register and these remarks, with the summary and the exit code that go
+// with them. Unless `entries` says otherwise, each line below the header is an entry.
+fn checked(register: Str, remarks: [Str], entries: Int? = none) -> CommandResult {
+  model_register.outcome(register, remarks, entries else (register.lines().size - 1))
+}
+
 test "a register comes from a file or from standard input" with scenarios {
   with_tool(() => {
     expected = CommandResult {
@@ -666,4 +678,98 @@ test "a reader that goes away ends the tool with 141" with scenarios {
     process.close_output()
     expect process.wait_for_exit(1m) == 141
   })
+}
+
+test "leeway puts off a late burial once for each marked date" with scenarios {
+  input = lines([
+    "name,death,burial", "Ann,1850-03-01~,1850-03-11", "Ben,1850-03-01%,1850-03-12",
+    "Cy,1850-03-01~,1850-03-14?", "Di,1850-03-01~,1850-03-15?",
+  ])
+  expect run_tool("--within 7 --leeway 3", input) == checked(input, [
+    `line 3: late: burial "1850-03-12" is more than 7 days after death "1850-03-01%"`,
+    `line 5: late: burial "1850-03-15?" is more than 7 days after death "1850-03-01~"`,
+  ])
+}
+
+test "leeway widens just the marked dates, in a conflict and in an interval" with scenarios {
+  input = lines([
+    "name,death,burial", "Ann,1850-03-11~,1850-03-02?", "Ben,1850-03-11~,1850-03-03?",
+    "Cy,1850-03-10/1850-03-20~,1850-03-09", "Di,1850-03-10~/1850-03-05,1851",
+    "Eve,1850-03-10~/1850-03-06,1851",
+  ])
+  expect run_tool("--leeway 4", input) == checked(input, [
+    `line 2: conflict: burial "1850-03-02?" is before death "1850-03-11~"`,
+    `line 4: conflict: burial "1850-03-09" is before death "1850-03-10/1850-03-20~"`,
+    `line 5: impossible: death "1850-03-10~/1850-03-05": the interval ends before it starts`,
+  ])
+}
+
+test "a register that has only notes passes" with scenarios {
+  input = lines(["name,death,burial", "Ann,1950?,1850", "Ben,1849,1851~/1850", "Cy,1850, "])
+  expect run_tool("", input) == CommandResult {
+    exit_code: 0,
+    stdout: input,
+    stderr: lines([
+      `line 2: note: give --leeway to decide the order of death "1950?" and burial "1850"`,
+      `line 3: note: give --leeway to decide whether burial "1851~/1850" ends before it starts`,
+      `line 4: note: burial is blank, so the dates weren't compared`,
+      `3 entries: 0 burials before death, 0 other problems, 3 notes`,
+    ]),
+  }
+}
+
+test "an untidy file keeps its layout, and only its checked dates change" with scenarios {
+  before = "\u{feff},,\r\nBurial,name, DEATH \r\n185x,Bell, Ann,1860\r\n\r\n185x\r\n"
+  remarks = [
+    `line 3: malformed: 4 cells where the header has 3, so the entry wasn't checked`,
+    `line 5: malformed: 1 cell where the header has 3, so the entry wasn't checked`,
+    `line 6: conflict: burial "185X" is before death "1860"`,
+  ]
+  expect run_tool("", before + `"185x",Cole,1860 `)
+    == checked(before + `"185X",Cole,1860`, remarks, entries: 3)
+}
+
+test "an interval has each of its ends' reasons once, or else one of its own" with scenarios {
+  input = lines([
+    "name,death,burial", "Ann,1700-21/1700-02-29,1850-02-30/1850-02-31", "Ben,04/03/1850,../..",
+  ])
+  expect run_tool("", input) == checked(input, [
+    `line 2: unsupported: death "1700-21/1700-02-29": seasons aren't supported`,
+    `line 2: impossible: death "1700-21/1700-02-29": `
+      + "1700 is not a leap year in the Gregorian calendar, which EDTF uses",
+    `line 2: impossible: burial "1850-02-30/1850-02-31": February 1850 has 28 days`,
+    `line 3: malformed: death "04/03/1850": `
+      + "an interval has one slash, and a date is written YYYY-MM-DD",
+    `line 3: malformed: burial "../..": an interval needs a date at one end or both`,
+  ])
+}
+
+test "a date that's unsupported or malformed is told why" with scenarios {
+  input = lines([
+    "name,death,burial", "Ann,Y170000002,1850?-03", "Ben,1950S2,1850-03-1", "Cy,[illégible],-0000",
+  ])
+  expect run_tool("", input) == checked(input, [
+    `line 2: unsupported: death "Y170000002": years beyond four digits aren't supported`,
+    `line 2: unsupported: burial "1850?-03": a mark of doubt can only follow the whole date`,
+    `line 3: unsupported: death "1950S2": significant digits aren't supported`,
+    `line 3: malformed: burial "1850-03-1": a year needs four digits, and a month or day needs two`,
+    `line 4: malformed: death "[illégible]": `
+      + "it has a character that EDTF doesn't use, such as a long dash or a no-break space",
+    `line 4: malformed: burial "-0000": the year 0000 has no minus sign`,
+  ])
+}
+
+test "a cell's single readings come before its other note" with scenarios {
+  input = lines(["name,death,burial", "Ann,1850-x4?/1850-x3,../1850-11-3x"])
+  expect run_tool("--any-digit", input) == checked(input.replace("x", "X"), [
+    `line 2: note: the start of death "1850-X4?/1850-X3" can only be "1850-04?"`,
+    `line 2: note: the end of death "1850-X4?/1850-X3" can only be "1850-03"`,
+    `line 2: note: give --leeway to decide whether death "1850-X4?/1850-X3" ends before it starts`,
+    `line 2: note: the end of burial "../1850-11-3X" can only be "1850-11-30"`,
+  ])
+}
+
+test "a repeated death column is reported before a missing burial column" with scenarios {
+  expect run_tool("", "death,Death,burial date\n1850,1850,1851\n")
+    == refusal("the header has more than one column named death")
 }

@@ -146,20 +146,29 @@ pub fn Register.predict(self, run: Run, leeway: Days?) -> (Text, CommandResult) 
   for (row, end) in @above_header { header.add(row.written + end.written) }
   header.add("{@layout.arrange("death", " Burial", @headings).join(",")}\n")
 
-  var input = header, stdout = header, stderr = "", entries = 0, kinds = List<Text>()
+  var input = header, stdout = header, report = List<Text>(), entries = 0
   for at, line in @lines {
     number = input.count("\n") + 1
     if line.remarks(number, @layout, run, leeway) is some(remarks) {
       entries += 1
-      for remark in remarks {
-        stderr.add("line {number}: {remark}\n")
-        kinds.push(remark.cut(':').0)
-      }
+      for remark in remarks { report.push("line {number}: {remark}") }
     }
 
     end = if at + 1 < @lines.size or @ends_last_line { line.end.written } else { "" }
     input.add(line.text(@layout, cell => cell.written(run), run) + end)
     stdout.add(line.text(@layout, cell => cell.normal(run, leeway), run) + end)
+  }
+
+  (input, outcome(stdout, report.map(remark => remark[..]), entries))
+}
+
+// Adds the summary and the exit code to remarks that read "line N: KIND: …".
+pub fn outcome(stdout: Str, remarks: [Str], entries: Int) -> CommandResult {
+  var stderr = "", kinds = List<Str>()
+  for remark in remarks {
+    stderr.add("{remark}\n")
+    kind = remark.split(':').get(1) else panic("a remark names its kind")
+    kinds.push(kind.trim())
   }
 
   conflicts = kinds.count(kind => kind == "conflict")
@@ -168,5 +177,5 @@ pub fn Register.predict(self, run: Run, leeway: Days?) -> (Text, CommandResult) 
   stderr.add("{conflicts.with_noun("burial before death", "burials before death")}, ")
   stderr.add("{problems.with_noun("other problem", "other problems")}, ")
   stderr.add("{kinds.count(kind => kind == "note").with_noun("note", "notes")}\n")
-  (input, CommandResult { exit_code: if conflicts + problems > 0 { 1 } else { 0 }, stdout, stderr })
+  CommandResult { exit_code: if conflicts + problems > 0 { 1 } else { 0 }, stdout, stderr }
 }
