@@ -38,26 +38,26 @@ pub fn Entry.check(
     and result.0.burial == Cell.read(burial, leeway, x_rule)
   claim result.1 == result.0.findings(leeway, x_rule, within)
 
-  // Two valid cells are flagged by the spec's rule, and no others are.
-  spec is_flagged = result.1.has(:burial_before_death)
-  claim is_flagged == any died: Span, buried: Span {
+  // Two valid cells are a conflict by the spec's rule, and no others are.
+  spec is_conflict = result.1.has(:burial_before_death)
+  claim is_conflict == any died: Span, buried: Span {
     is_valid_as(death, died, leeway, x_rule)
       and is_valid_as(burial, buried, leeway, x_rule)
       and buried.is_before(died, leeway)
   }
 
-  // If any two days that fit the written digits are in order, it isn't flagged.
+  // If any two days that fit the written digits are in order, it isn't a conflict.
   claim every died: Day, buried: Day {
     if fits(start_of(spelling.normal_spelling(death.bytes)), died)
         and fits(end_of(spelling.normal_spelling(burial.bytes)), buried)
         and not calendar.is_before(buried, died) {
-      not is_flagged
+      not is_conflict
     }
   }
 
   // Without leeway, a mark anywhere in either of the dates that are compared rules out a conflict.
   claim if leeway is none and (has_mark(start_of(death.bytes)) or has_mark(end_of(burial.bytes))) {
-    not is_flagged
+    not is_conflict
   }
 
   // Two valid cells are late just by the rule for --within, and the finding has the number she
@@ -87,7 +87,7 @@ pub fn Entry.check(
     not is_late
   }
 
-  claim not (is_late and is_flagged)
+  claim not (is_late and is_conflict)
 
   // The note that asks for a leeway is given just when they're late as written, but for a mark.
   claim every days: DayCount {
@@ -149,7 +149,7 @@ pub fn Entry.check(
         }
       } by {
         // Any days that fit lie within the two periods, so they're in the periods' order.
-        order.no_false_alarm(end, start, leeway, burial_day, death_day)
+        order.no_false_gap(end, start, 0, leeway, burial_day, death_day)
       }
     }
   }
@@ -203,7 +203,11 @@ pub fn Entry.cell(self, event: Event) -> read Cell {
 }
 
 fn Entry.findings(self, leeway: Leeway?, x_rule: XRule, within: DayCount?) -> List<Finding> {
-  claim result.has(:burial_before_death) == is_buried_before_death(self, leeway)
+  claim result.has(:burial_before_death)
+    == (@death.reading is :valid(died)
+      and @burial.reading is :valid(buried)
+      and buried.is_before(died, leeway))
+
   claim every days: DayCount {
     result.has(:late_burial(days))
       == (within == days
@@ -227,9 +231,19 @@ fn Entry.findings(self, leeway: Leeway?, x_rule: XRule, within: DayCount?) -> Li
   }
 
   var findings = @death.findings(:death, leeway, x_rule) + @burial.findings(:burial, leeway, x_rule)
-  if @order_finding(leeway) is some(finding) { findings.push(finding) }
-  if within is some(days) and @late_finding(days, leeway) is some(finding) {
-    findings.push(finding)
+  :valid(died) = @death.reading else return findings
+  :valid(buried) = @burial.reading else return findings
+  match buried.precedes(died, leeway) {
+    :definitely => findings.push(:burial_before_death)
+    :needs_leeway => findings.push(:order_needs_leeway)
+    :not_definitely => {}
+  }
+
+  days = within else return findings
+  match died.precedes_by_more_than(buried, days, leeway) {
+    :definitely => findings.push(:late_burial(days))
+    :needs_leeway => findings.push(:lateness_needs_leeway(days))
+    :not_definitely => {}
   }
 
   findings
@@ -249,37 +263,12 @@ fn Cell.findings(self, event: Event, leeway: Leeway?, x_rule: XRule) -> List<Fin
         }
       }
 
-      if span.needs_leeway(leeway) { notes.push(:interval_needs_leeway(event)) }
+      if span.ends_before_start(leeway) is :needs_leeway {
+        notes.push(:interval_needs_leeway(event))
+      }
+
       notes
     }
-  }
-}
-
-fn Entry.order_finding(self, leeway: Leeway?) -> Finding? {
-  :valid(burial) = @burial.reading else return none
-  :valid(death) = @death.reading else return none
-  latest_burial = try burial.end
-  earliest_death = try death.start
-  if order.definitely_precedes(latest_burial, earliest_death, leeway) {
-    :burial_before_death
-  } else if order.needs_leeway(latest_burial, earliest_death, leeway) {
-    :order_needs_leeway
-  } else {
-    none
-  }
-}
-
-fn Entry.late_finding(self, days: DayCount, leeway: Leeway?) -> Finding? {
-  :valid(death) = @death.reading else return none
-  :valid(burial) = @burial.reading else return none
-  latest_death = try death.end
-  earliest_burial = try burial.start
-  if order.precedes_by_more_than(latest_death, earliest_burial, days, leeway) {
-    :late_burial(days)
-  } else if order.needs_leeway(latest_death, earliest_burial, leeway, days) {
-    :lateness_needs_leeway(days)
-  } else {
-    none
   }
 }
 
@@ -291,17 +280,6 @@ pub spec fn is_valid_as(written: Str, span: Span, leeway: Leeway?, x_rule: XRule
 
 spec fn Cell.has_problem(self, problem: Problem) -> Bool {
   @reading is :refused(problems) and problems.has(problem)
-}
-
-// The burial has a latest possible day, the death has an earliest, and the first is the earlier.
-spec fn is_buried_before_death(entry: Entry, leeway: Leeway?) -> Bool {
-  entry.burial.reading is :valid(burial)
-    and burial.end is some(buried)
-    and entry.death.reading is :valid(death)
-    and death.start is some(died)
-    and order.has_limits(buried, leeway)
-    and order.has_limits(died, leeway)
-    and order.latest(buried, leeway) < order.earliest(died, leeway)
 }
 
 // The death has a latest possible day, and the burial's earliest is more than `days` after it.

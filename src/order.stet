@@ -7,36 +7,26 @@ pub type Leeway = Int where it >= 0
 
 pub type DayCount = Int where it >= 0
 
-// With no leeway given, a doubtful date could be any day at all.
-pub fn definitely_precedes(a: Date, b: Date, leeway: Leeway?) -> Bool {
-  claim result
-    == (has_limits(a, leeway) and has_limits(b, leeway) and latest(a, leeway) < earliest(b, leeway))
-  claim if leeway is none and (a.is_doubtful or b.is_doubtful) { not result }
-
-  precedes_by_more_than(a, b, 0, leeway)
-}
+// With no leeway given, a doubtful date could be any day at all. So `needs_leeway` is the answer
+// that would be yes for the dates as they're written, but for a mark.
+pub type Verdict = definitely | needs_leeway | not_definitely
 
 // Is even the earliest possible day of `b` more than `days` after the latest of `a`?
-pub fn precedes_by_more_than(a: Date, b: Date, days: DayCount, leeway: Leeway?) -> Bool {
-  claim result
+pub fn precedes_by_more_than(a: Date, b: Date, days: DayCount, leeway: Leeway?) -> Verdict {
+  claim (result is :definitely)
     == (has_limits(a, leeway)
       and has_limits(b, leeway)
       and earliest(b, leeway) - latest(a, leeway) > days)
+  claim if leeway is none and (a.is_doubtful or b.is_doubtful) { result is not :definitely }
+
+  gap = b.period.first.number() - a.period.last.number()
+  if gap <= days { return :not_definitely }
 
   doubtful_dates = Int(a.is_doubtful) + Int(b.is_doubtful)
-  gap = b.period.first.number() - a.period.last.number()
-  match leeway {
-    some(each_way) => gap > i128(each_way) * doubtful_dates + days
-    none => gap > days and doubtful_dates == 0
-  }
-}
+  if doubtful_dates == 0 { return :definitely }
 
-// Is `a` more than `days` before `b` as they're written, with only the lack of a leeway leaving
-// that unsettled?
-pub fn needs_leeway(a: Date, b: Date, leeway: Leeway?, days: DayCount = 0) -> Bool {
-  leeway is none
-    and precedes_by_more_than(a, b, days, 0)
-    and not precedes_by_more_than(a, b, days, none)
+  each_way = leeway else return :needs_leeway
+  if gap > i128(each_way) * doubtful_dates + days { :definitely } else { :not_definitely }
 }
 
 pub spec fn has_limits(date: Date, leeway: Leeway?) -> Bool {
@@ -61,17 +51,7 @@ spec fn could_be(date: Date, day: Day, leeway: Leeway?) -> Bool {
     or earliest(date, leeway) <= day.number() <= latest(date, leeway)
 }
 
-// Whichever days the two dates really were, they were in that order.
-pub proof fn no_false_alarm(a: Date, b: Date, leeway: Leeway?, a_day: Day, b_day: Day) {
-  require could_be(a, a_day, leeway), could_be(b, b_day, leeway)
-
-  claim if definitely_precedes(a, b, leeway) { is_before(a_day, b_day) }
-
-  calendar.numbers_follow_the_calendar(a.period.last, a_day)
-  calendar.numbers_follow_the_calendar(b_day, b.period.first)
-}
-
-// Whichever days the two dates really were, they were that far apart.
+// Whichever days the two dates really were, they were in that order, and that far apart.
 pub proof fn no_false_gap(
   a: Date,
   b: Date,
@@ -82,14 +62,18 @@ pub proof fn no_false_gap(
 ) {
   require could_be(a, a_day, leeway), could_be(b, b_day, leeway)
 
-  claim if precedes_by_more_than(a, b, days, leeway) { b_day.number() - a_day.number() > days }
+  claim if precedes_by_more_than(a, b, days, leeway) is :definitely {
+    is_before(a_day, b_day) and b_day.number() - a_day.number() > days
+  }
 
   calendar.numbers_follow_the_calendar(a.period.last, a_day)
   calendar.numbers_follow_the_calendar(b_day, b.period.first)
 }
 
-pub proof fn more_leeway_proves_less(a: Date, b: Date, less: Leeway, more: Leeway) {
+pub proof fn more_leeway_proves_less(a: Date, b: Date, days: DayCount, less: Leeway, more: Leeway) {
   require less <= more
 
-  claim if definitely_precedes(a, b, more) { definitely_precedes(a, b, less) }
+  claim if precedes_by_more_than(a, b, days, more) is :definitely {
+    precedes_by_more_than(a, b, days, less) is :definitely
+  }
 }

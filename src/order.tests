@@ -1,5 +1,9 @@
+fn verdict(a: Str, b: Str, days: DayCount, leeway: Leeway?) -> Verdict {
+  precedes_by_more_than(Date.read(a), Date.read(b), days, leeway)
+}
+
 fn precedes(a: Str, b: Str, leeway: Leeway? = none) -> Bool {
-  definitely_precedes(Date.read(a), Date.read(b), leeway)
+  verdict(a, b, days: 0, leeway: leeway) is :definitely
 }
 
 test "a date precedes another only if all of its days do" {
@@ -38,16 +42,16 @@ test "leeway counts a leap day" {
 expect not precedes("-9999?", "9999?", Int.max_value())
 
 test "leeway is asked for only where it could settle something" {
-  expect needs_leeway(Date.read("1849?"), Date.read("1850"), none)
-  expect not needs_leeway(Date.read("1849?"), Date.read("1850"), 30)
-  expect not needs_leeway(Date.read("1849"), Date.read("1850"), none)
-  expect not needs_leeway(Date.read("1850?"), Date.read("1850"), none)
+  expect verdict("1849?", "1850", days: 0, leeway: none) == :needs_leeway
+  expect verdict("1849?", "1850", days: 0, leeway: 30) == :not_definitely
+  expect verdict("1849", "1850", days: 0, leeway: none) == :definitely
+  expect verdict("1850?", "1850", days: 0, leeway: none) == :not_definitely
 }
 
 // `a` precedes `b` by more than any fewer days than this, and by no more.
 fn expect_gap(a: Str, b: Str, days: DayCount, leeway: Leeway? = none) {
-  expect precedes_by_more_than(Date.read(a), Date.read(b), days - 1, leeway)
-  expect not precedes_by_more_than(Date.read(a), Date.read(b), days, leeway)
+  expect verdict(a, b, days - 1, leeway) == :definitely
+  expect verdict(a, b, days, leeway) == :not_definitely
 }
 
 test "a gap is counted in real days, from one date's last to the other's first" {
@@ -68,8 +72,8 @@ test "leeway comes off a gap once for each doubtful date" {
 }
 
 test "no gap is proved by doubt without leeway, or against the largest numbers" {
-  (first, last, most) = (Date.read("-9999?"), Date.read("9999?"), Int.max_value())
-  expect not precedes_by_more_than(first, last, each(0, 30), none)
-  expect not precedes_by_more_than(first, last, most, each(0, most))
-  expect not precedes_by_more_than(last, first, most, each(0, most))
+  (first, last, most) = ("-9999?", "9999?", Int.max_value())
+  expect verdict(first, last, days: each(0, 30), leeway: none) == :needs_leeway
+  expect verdict(first, last, days: most, leeway: each(0, most)) == :not_definitely
+  expect verdict(last, first, days: most, leeway: each(0, most)) == :not_definitely
 }

@@ -1,6 +1,6 @@
 // When something happened: on one date, or at some time in an interval.
 import ./date { Date }
-import ./order { Leeway }
+import ./order { DayCount, Leeway, Verdict }
 import ./period { XRule }
 import ./problem { Problem }
 
@@ -25,9 +25,7 @@ pub fn Span.read(text: Str, leeway: Leeway?, x_rule: XRule = :level_1) -> Span f
   }
 
   claim if fails refusal { are_reasons_for(refusal.problems, text.bytes, x_rule) }
-  claim if succeeds and result.start is some(start) and result.end is some(end) {
-    not text.has('/') or not order.definitely_precedes(end, start, leeway)
-  }
+  claim if succeeds and text.has('/') { result.ends_before_start(leeway) is not :definitely }
 
   (before_slash, some(after_slash)) = text.cut('/') else {
     date = Date.read(text, x_rule) catch problem { fail Refusal.of(problem) }
@@ -49,12 +47,12 @@ pub fn Span.read(text: Str, leeway: Leeway?, x_rule: XRule = :level_1) -> Span f
   }
 
   if not problems.is_empty() { fail Refusal { problems } }
-  match (span.start, span.end) {
-    (none, none) => fail Refusal.of(:malformed(:no_ends))
-    (some(start), some(end)) if order.definitely_precedes(end, start, leeway) =>
-      fail Refusal.of(:impossible(:ends_before_start))
-    else => span
+  if span.start is none and span.end is none { fail Refusal.of(:malformed(:no_ends)) }
+  if span.ends_before_start(leeway) is :definitely {
+    fail Refusal.of(:impossible(:ends_before_start))
   }
+
+  span
 }
 
 fn read_end(text: Str, x_rule: XRule) -> Date? {
@@ -67,10 +65,20 @@ fn read_end(text: Str, x_rule: XRule) -> Date? {
   if text is "" | ".." { none } else { Date.read(text, x_rule) }
 }
 
-// Does it run backward as written, with no leeway to say whether its doubt accounts for that?
-pub fn Span.needs_leeway(self, leeway: Leeway?) -> Bool {
-  @start is some(start) and @end is some(end) and order.needs_leeway(end, start, leeway)
+// Compares this span's end with the other's start. An open or unknown one proves nothing.
+pub fn Span.precedes_by_more_than(self, other: Span, days: DayCount, leeway: Leeway?) -> Verdict {
+  end = @end else return :not_definitely
+  start = other.start else return :not_definitely
+  order.precedes_by_more_than(end, start, days, leeway)
 }
+
+pub fn Span.precedes(self, other: Span, leeway: Leeway?) -> Verdict {
+  claim (result is :definitely) == @is_before(other, leeway)
+
+  @precedes_by_more_than(other, days: 0, leeway: leeway)
+}
+
+pub fn Span.ends_before_start(self, leeway: Leeway?) -> Verdict { @precedes(self, leeway) }
 
 // The dates whose Xs can be filled in just one way, each with that way. `text` is what the span was
 // read from.

@@ -21,7 +21,7 @@ test "an open or unknown end sets no limit" {
 
 test "the ends may overlap" {
   span = read(each("1850-03-04/1850-03-04", "1850-12-31/1850", "1850/1850-01-01", "1859/185X"))
-  expect not span.needs_leeway(none)
+  expect span.ends_before_start(none) == :not_definitely
 }
 
 test "an interval that definitely runs backward is impossible" {
@@ -31,8 +31,8 @@ test "an interval that definitely runs backward is impossible" {
 }
 
 test "doubt may account for an interval that runs backward" {
-  expect not Span.read("1850-03-10~/1850-03-04", 6).needs_leeway(6)
-  expect read("1850-03-10~/1850-03-04").needs_leeway(none)
+  expect Span.read("1850-03-10~/1850-03-04", 6).ends_before_start(6) == :not_definitely
+  expect read("1850-03-10~/1850-03-04").ends_before_start(none) == :needs_leeway
 }
 
 test "a problem at either end is the interval's" {
