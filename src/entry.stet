@@ -136,38 +136,10 @@ pub fn Entry.check(
     x_rule,
   )
 
-  // A conflict compares the death's start with the burial's end.
   proof if entry.death.reading is :valid(died) and entry.burial.reading is :valid(buried) {
-    start_is_as_written(death, died, x_rule)
-    end_is_as_written(burial, buried, x_rule)
-    if died.start is some(start) and buried.end is some(end) {
-      prove every death_day: Day, burial_day: Day {
-        if start.period.holds(death_day)
-            and end.period.holds(burial_day)
-            and findings.has(:burial_before_death) {
-          calendar.is_before(burial_day, death_day)
-        }
-      } by {
-        // Any days that fit lie within the two periods, so they're in the periods' order.
-        order.no_false_gap(end, start, 0, leeway, burial_day, death_day)
-      }
-    }
-  }
-
-  // A late burial compares the other two ends.
-  proof if entry.death.reading is :valid(died) and entry.burial.reading is :valid(buried) {
-    end_is_as_written(death, died, x_rule)
-    start_is_as_written(burial, buried, x_rule)
-    if died.end is some(end) and buried.start is some(start) and within is some(days) {
-      prove every death_day: Day, burial_day: Day {
-        if end.period.holds(death_day)
-            and start.period.holds(burial_day)
-            and findings.has(:late_burial(days)) {
-          burial_day.number() - death_day.number() > days
-        }
-      } by {
-        order.no_false_gap(end, start, days, leeway, death_day, burial_day)
-      }
+    gap_is_as_written(burial, death, buried, died, 0, leeway, x_rule)
+    if within is some(days) {
+      gap_is_as_written(death, burial, died, buried, days, leeway, x_rule)
     }
   }
 
@@ -350,30 +322,44 @@ proof fn an_end_needs_no_report(findings: [Finding], event: Event, text: [u8], x
   claim if span.is_end(text, x_rule) { reports(findings, event, text, x_rule) }
 }
 
-proof fn start_is_as_written(written: Str, span: Span, x_rule: XRule) {
-  spec spelled = spelling.normal_spelling(written.bytes)
+// A definite gap between two spans is a gap between any days that fit their cells' digits.
+proof fn gap_is_as_written(
+  a_cell: Str,
+  b_cell: Str,
+  a: Span,
+  b: Span,
+  days: DayCount,
+  leeway: Leeway?,
+  x_rule: XRule,
+) {
+  spec a_text = spelling.normal_spelling(a_cell.bytes)
+  spec b_text = spelling.normal_spelling(b_cell.bytes)
+  spec has_gap = a.precedes_by_more_than(b, days, leeway) is :definitely
 
-  require span.is_written_as(spelled, x_rule)
+  require a.is_written_as(a_text, x_rule), b.is_written_as(b_text, x_rule)
 
-  claim if span.start is some(start) {
-    every day: Day {
-      if fits(start_of(spelled), day) { start.period.holds(day) }
+  claim if has_gap and leeway is none {
+    not has_mark(end_of(a_cell.bytes)) and not has_mark(start_of(b_cell.bytes))
+  }
+
+  claim every a_day: Day, b_day: Day {
+    if has_gap and fits(end_of(a_text), a_day) and fits(start_of(b_text), b_day) {
+      calendar.is_before(a_day, b_day) and b_day.number() - a_day.number() > days
+    }
+  } by {
+    // Any days that fit lie within the two periods, so they're at least as far apart.
+    if a.end is some(end) and b.start is some(start) {
+      order.no_false_gap(end, start, days, leeway, a_day, b_day)
     }
   }
 
-  claim if span.start is some(start) and has_mark(start_of(written.bytes)) { start.is_doubtful }
+  marks_are_kept(a_cell, a, x_rule)
+  marks_are_kept(b_cell, b, x_rule)
 }
 
-proof fn end_is_as_written(written: Str, span: Span, x_rule: XRule) {
-  spec spelled = spelling.normal_spelling(written.bytes)
+proof fn marks_are_kept(written: Str, span: Span, x_rule: XRule) {
+  require span.is_written_as(spelling.normal_spelling(written.bytes), x_rule)
 
-  require span.is_written_as(spelled, x_rule)
-
-  claim if span.end is some(end) {
-    every day: Day {
-      if fits(end_of(spelled), day) { end.period.holds(day) }
-    }
-  }
-
+  claim if span.start is some(start) and has_mark(start_of(written.bytes)) { start.is_doubtful }
   claim if span.end is some(end) and has_mark(end_of(written.bytes)) { end.is_doubtful }
 }
