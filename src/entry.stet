@@ -2,6 +2,7 @@
 import ./calendar { Day }
 import ./date { Date }
 import ./diagnosis
+import ./options { Options }
 import ./order { DayCount, Leeway }
 import ./period { XRule }
 import ./problem { Problem }
@@ -26,17 +27,15 @@ pub type Finding =
   | lateness_needs_leeway(DayCount)
 
 // Takes the two cells as the archivist wrote them, so that the claims reach from her text to the
-// findings. `within` is how soon she expects a burial, if she has said.
-pub fn Entry.check(
-  death: Str,
-  burial: Str,
-  leeway: Leeway?,
-  x_rule: XRule = :level_1,
-  within: DayCount? = none,
-) -> (Entry, List<Finding>) {
+// findings.
+pub fn Entry.check(death: Str, burial: Str, options: Options) -> (Entry, List<Finding>) {
+  spec leeway = options.leeway
+  spec x_rule = options.x_rule
+  spec within = options.within
+
   claim result.0.death == Cell.read(death, leeway, x_rule)
     and result.0.burial == Cell.read(burial, leeway, x_rule)
-  claim result.1 == result.0.findings(leeway, x_rule, within)
+  claim result.1 == result.0.findings(options)
 
   // Two valid cells are a conflict by the spec's rule, and no others are.
   spec is_conflict = result.1.has(:burial_before_death)
@@ -115,11 +114,11 @@ pub fn Entry.check(
   claim reports_each_date(result.1, :burial, spelling.normal_spelling(burial.bytes), x_rule)
 
   entry = Entry {
-    death: Cell.read(death, leeway, x_rule),
-    burial: Cell.read(burial, leeway, x_rule),
+    death: Cell.read(death, options.leeway, options.x_rule),
+    burial: Cell.read(burial, options.leeway, options.x_rule),
   }
 
-  findings = entry.findings(leeway, x_rule, within)
+  findings = entry.findings(options)
 
   proof each_date_is_reported(
     findings,
@@ -174,24 +173,24 @@ pub fn Entry.cell(self, event: Event) -> read Cell {
   }
 }
 
-fn Entry.findings(self, leeway: Leeway?, x_rule: XRule, within: DayCount?) -> List<Finding> {
+fn Entry.findings(self, options: Options) -> List<Finding> {
   claim result.has(:burial_before_death)
     == (@death.reading is :valid(died)
       and @burial.reading is :valid(buried)
-      and buried.is_before(died, leeway))
+      and buried.is_before(died, options.leeway))
 
   claim every days: DayCount {
     result.has(:late_burial(days))
-      == (within == days
+      == (options.within == days
         and @death.reading is :valid(died)
         and @burial.reading is :valid(buried)
-        and is_buried_late(died, buried, days, leeway))
+        and is_buried_late(died, buried, days, options.leeway))
   }
 
   claim every days: DayCount {
     result.has(:lateness_needs_leeway(days))
-      == (within == days
-        and leeway is none
+      == (options.within == days
+        and options.leeway is none
         and @death.reading is :valid(died)
         and @burial.reading is :valid(buried)
         and is_late_but_for_a_mark(died, buried, days))
@@ -202,17 +201,17 @@ fn Entry.findings(self, leeway: Leeway?, x_rule: XRule, within: DayCount?) -> Li
       and result.has(:refused(:burial, problem)) == @burial.has_problem(problem)
   }
 
-  var findings = @death.findings(:death, leeway, x_rule) + @burial.findings(:burial, leeway, x_rule)
+  var findings = @death.findings(:death, options) + @burial.findings(:burial, options)
   :valid(died) = @death.reading else return findings
   :valid(buried) = @burial.reading else return findings
-  match buried.precedes(died, leeway) {
+  match buried.precedes(died, options.leeway) {
     :definitely => findings.push(:burial_before_death)
     :needs_leeway => findings.push(:order_needs_leeway)
     :not_definitely => {}
   }
 
-  days = within else return findings
-  match died.precedes_by_more_than(buried, days, leeway) {
+  days = options.within else return findings
+  match died.precedes_by_more_than(buried, days, options.leeway) {
     :definitely => findings.push(:late_burial(days))
     :needs_leeway => findings.push(:lateness_needs_leeway(days))
     :not_definitely => {}
@@ -221,7 +220,20 @@ fn Entry.findings(self, leeway: Leeway?, x_rule: XRule, within: DayCount?) -> Li
   findings
 }
 
-fn Cell.findings(self, event: Event, leeway: Leeway?, x_rule: XRule) -> List<Finding> {
+fn Cell.findings(self, event: Event, options: Options) -> List<Finding> {
+  // It finds each of the cell's problems, and otherwise only notes on the cell.
+  claim every problem: Problem {
+    result.has(:refused(event, problem)) == @has_problem(problem)
+  }
+
+  claim every finding in result {
+    match finding {
+      :refused(about, _) => about == event
+      :blank(_) | :single_reading(_, _, _) | :interval_needs_leeway(_) => true
+      else => false
+    }
+  }
+
   match @reading {
     :blank => [:blank(event)]
     :refused(problems) => problems.map(problem => Finding.refused(event, problem))
@@ -229,13 +241,13 @@ fn Cell.findings(self, event: Event, leeway: Leeway?, x_rule: XRule) -> List<Fin
       var notes = List<Finding>()
 
       // Level 1's Xs always have several readings, so don't spend time looking.
-      if x_rule is :any_digit {
+      if options.x_rule is :any_digit {
         for (part, reading) in span.single_readings(@text) {
           notes.push(:single_reading(event, part, reading))
         }
       }
 
-      if span.ends_before_start(leeway) is :needs_leeway {
+      if span.ends_before_start(options.leeway) is :needs_leeway {
         notes.push(:interval_needs_leeway(event))
       }
 

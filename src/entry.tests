@@ -1,5 +1,5 @@
 fn check(death: Str, burial: Str, leeway: Leeway? = none) -> List<Finding> {
-  Entry.check(death, burial, leeway).1
+  Entry.check(death, burial, Options { leeway, x_rule: :level_1, within: none }).1
 }
 
 expect Cell.read(" 1850-03-xx ?~", none).text == "1850-03-XX%"

@@ -3,14 +3,14 @@ import cli
 import io
 import system
 import unix { Stderr }
+import ./options { Options }
 import ./order { DayCount, Leeway }
-import ./period { XRule }
 import ./register
 import ./report
 
 // Checks and normalizes the EDTF dates in a burial register: a CSV file with the columns "death"
 // and "burial". Prints the normalized register, and reports its problems on standard error.
-data Options {
+data CommandLine {
   file: cli.FileOrDash?,  // the register, or standard input if it's left out
   // how many days a date marked ?, ~ or % may be off by. Without this, such dates prove no conflict
   leeway: Leeway?,
@@ -20,8 +20,16 @@ data Options {
   within: DayCount?,
 }
 
-Options is cli.Cli {
+CommandLine is cli.Cli {
   file as "FILE", leeway as "--leeway DAYS", any_digit as "--any-digit", within as "--within DAYS"
+}
+
+fn CommandLine.options(self) -> Options {
+  Options {
+    leeway: @leeway,
+    x_rule: if @any_digit { :any_digit } else { :level_1 },
+    within: @within,
+  }
 }
 
 const exit_clean: u8 = 0
@@ -32,15 +40,14 @@ const exit_output_lost: u8 = 3
 fn main() -> u8 {
   // The exit code gives a verdict only if the register and the report were both written.
   claim if result == exit_clean or result == exit_problems {
-    after register.check(_, _, _, _) returned _ {
+    after register.check(_, _) returned _ {
       io.with_stdout returned _ and last Stderr.write returned :done
     }
   }
 
-  options = cli.read<Options>("burial-dates") catch e { return cli.report(e) }
-  contents = read_register(options.file) catch e { return stop(exit_unreadable, "{e}") }
-  x_rule: XRule = if options.any_digit { :any_digit } else { :level_1 }
-  checked = register.check(contents, options.leeway, x_rule, options.within) catch e {
+  command_line = cli.read<CommandLine>("burial-dates") catch e { return cli.report(e) }
+  contents = read_register(command_line.file) catch e { return stop(exit_unreadable, "{e}") }
+  checked = register.check(contents, command_line.options()) catch e {
     return stop(exit_unreadable, report.describe_unreadable(e))
   }
 

@@ -2,6 +2,7 @@
 // code, nor its calendar. The model finds a date's possible days by writing out days and years, and
 // trying each against the date's digits.
 import ./date { Date }
+import ./options { Options }
 import ./period { XRule }
 import ./register
 import ./report
@@ -433,9 +434,7 @@ fn expect_as_modeled(death: Cell, burial: Cell, run: Run, leeway: Days?) {
   x_rule: XRule = if run.any_digit { :any_digit } else { :level_1 }
   checked = register.check(
     "{header}\"{death.written(run)}\",\"{burial.written(run)}\",Bell",
-    leeway,
-    x_rule,
-    run.within,
+    Options { leeway, x_rule, within: run.within },
   )
   report_lines = report.write(checked).lines().map(line => copy line)
 
@@ -481,8 +480,8 @@ test "no mark hides a conflict or a late burial in silence" (
   run = Run { era, any_digit: false, within }
   plain = "death,burial\n{death.digits(run)},{burial.digits(run)}"
   marked = "death,burial\n\"{death.written(run)}\",\"{burial.written(run)}\""
-  expect register.check(marked, none, :level_1, within).remarks.size
-    == register.check(plain, none, :level_1, within).remarks.size
+  options = Options { leeway: none, x_rule: :level_1, within }
+  expect register.check(marked, options).remarks.size == register.check(plain, options).remarks.size
 }
 
 test "a flawed date is left as written, and reported with its reason" (

@@ -1,8 +1,7 @@
 // A register is a CSV file whose header has the columns "death" and "burial", among any others.
 import csv
 import ./entry { Entry, Event, Finding }
-import ./order { DayCount, Leeway }
-import ./period { XRule }
+import ./options { Options }
 
 pub data Checked { normalized: Text, entry_count: Int, remarks: List<Remark> }
 
@@ -26,12 +25,7 @@ pub type Unreadable =
   | misnamed_column(Event, heading: Text)
   | repeated_column(Event)
 
-pub fn check(
-  contents: [u8],
-  leeway: Leeway?,
-  x_rule: XRule = :level_1,
-  within: DayCount? = none,
-) -> Checked fails Unreadable {
+pub fn check(contents: [u8], options: Options) -> Checked fails Unreadable {
   text = contents.utf8() else fail Unreadable.not_utf8(first_line_not_utf8(contents))
   var rows = csv.reader(text, ',')
   header: List<Text> = if next_filled_row(edit rows) { copy rows.row } else { [] }
@@ -58,8 +52,7 @@ pub fn check(
       continue
     }
 
-    (entry, findings) =
-      Entry.check(rows.row[death_column], rows.row[burial_column], leeway, x_rule, within)
+    (entry, findings) = Entry.check(rows.row[death_column], rows.row[burial_column], options)
     for finding in take findings {
       cells = Cells { death: entry.death.text, burial: entry.burial.text }
       remarks.push(Remark { line: rows.line, topic: :dates(cells, finding) })
