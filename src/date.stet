@@ -7,7 +7,7 @@ import ./problem { Problem }
 // A date is doubtful if it's marked as uncertain, approximate or both.
 pub data Date { period: Period, is_doubtful: Bool }
 
-pub fn Date.read(text: Str, x_rule: XRule = :level_1) -> Date fails Problem {
+pub fn Date.read(text: Str, x_rule: XRule) -> Date fails Problem {
   // It's read as the date that was written, and refused only if there's none.
   claim every date: Date {
     date.is_written_as(text.bytes, x_rule) == (succeeds and result == date)

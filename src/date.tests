@@ -1,43 +1,42 @@
 test "each mark makes a date doubtful, and leaves its days alone" {
   text = each("1850", "1850-03", "1850-03-04", "185X", "1850-03-XX", "-0044")
-  plain = Date.read(text)
+  plain = Date.read(text, :level_1)
   expect not plain.is_doubtful
-  expect Date.read(text + each("?", "~", "%")) == Date { ..plain, is_doubtful: true }
+  expect Date.read(text + each("?", "~", "%"), :level_1) == Date { ..plain, is_doubtful: true }
 }
 
 test "a mark doesn't excuse an impossible date" {
-  expect Date.read(each("1850-02-30?", "1850-02-30~")) fails :impossible(:past_month_end(1850, 2))
+  text = each("1850-02-30?", "1850-02-30~")
+  expect Date.read(text, :level_1) fails :impossible(:past_month_end(1850, 2))
 }
 
 test "seasons are unsupported" {
-  expect Date.read(
-    each("1850-21", "1850-24", "1850-22?", "1850-41", "-0044-21", "185X-21")
-  ) fails :unsupported(:season)
+  text = each("1850-21", "1850-24", "1850-22?", "1850-41", "-0044-21", "185X-21")
+  expect Date.read(text, :level_1) fails :unsupported(:season)
 }
 
 test "other months that don't exist are impossible" {
-  expect Date.read(each("1850-20", "1850-42", "1850-21-01", "1850-21-XX")) fails :impossible(
-    :no_such_month(_)
-  )
+  text = each("1850-20", "1850-42", "1850-21-01", "1850-21-XX")
+  expect Date.read(text, :level_1) fails :impossible(:no_such_month(_))
 }
 
 test "times of day are unsupported" {
   time = each("T23:20:30", "T23:20:30Z", "T23:20:30-04", "T23:20:30+04:30", "T10", " 10:30")
-  expect Date.read("1850-03-04{time}") fails :unsupported(:time_of_day)
+  expect Date.read("1850-03-04{time}", :level_1) fails :unsupported(:time_of_day)
 }
 
 test "years beyond four digits are unsupported" {
   text = each("Y170000002", "Y-170000002", "Y17E7", "12345", "-12345", "+12345-01-01", "18500304")
-  expect Date.read(text) fails :unsupported(:long_year)
+  expect Date.read(text, :level_1) fails :unsupported(:long_year)
 }
 
 test "level 2 is unsupported" {
-  expect Date.read(
-    each("1850-03-1X", "185X-03", "1850-XX-04", "18X0", "1XXX", "XXXX-XX-XX")
-  ) fails :unsupported(:inner_x)
-  expect Date.read(each("1850?-03-04", "?1850", "1850-~03-04?")) fails :unsupported(:inner_mark)
-  expect Date.read(each("[1850,1851]", "\{1850..1852}")) fails :unsupported(:set)
-  expect Date.read("1950S2") fails :unsupported(:significant_digits)
+  blotted = each("1850-03-1X", "185X-03", "1850-XX-04", "18X0", "1XXX", "XXXX-XX-XX")
+  expect Date.read(blotted, :level_1) fails :unsupported(:inner_x)
+  marked = each("1850?-03-04", "?1850", "1850-~03-04?")
+  expect Date.read(marked, :level_1) fails :unsupported(:inner_mark)
+  expect Date.read(each("[1850,1851]", "\{1850..1852}"), :level_1) fails :unsupported(:set)
+  expect Date.read("1950S2", :level_1) fails :unsupported(:significant_digits)
 }
 
 test "with X in any digit, a date may still have a mark" {
@@ -56,7 +55,7 @@ test "with X in any digit, a month of 2X, 3X or 4X is a season unless a day foll
   )
 }
 
-expect Date.read(each("1850-2X", "1850-3X", "185X-13")) fails :unsupported(:inner_x)
+expect Date.read(each("1850-2X", "1850-3X", "185X-13"), :level_1) fails :unsupported(:inner_x)
 expect Date.read(each("185X-20", "185X-42", "1850-5X"), :any_digit) fails :impossible(_)
 
 test "with X in any digit, other dates are refused as they are without it" {
@@ -76,7 +75,7 @@ test "with X in any digit, other dates are refused as they are without it" {
     "1850-02-30",
     "1700-02-29",
   )
-  _ = Date.read(text) catch problem {
+  _ = Date.read(text, :level_1) catch problem {
     expect Date.read(text, :any_digit) fails problem
     return
   }
@@ -87,11 +86,11 @@ test "with X in any digit, other dates are refused as they are without it" {
 expect Date.read("-0000-03-1X", :any_digit) fails :malformed(:negative_zero)
 
 test "what isn't EDTF is malformed" {
-  expect Date.read(each("1850-3-4", "850", "185?", "1850-03-1?")) fails :malformed(:too_few_digits)
-  expect Date.read(each("1850–03", "1850\u{a0}")) fails :malformed(:not_ascii)
-  expect Date.read(
-    each("?", "Y", "YULE", "C. 1850", "04-03-1850", "18?0", "1850-03-04T", "1850-")
-  ) fails :malformed(:other)
+  short = each("1850-3-4", "850", "185?", "1850-03-1?")
+  expect Date.read(short, :level_1) fails :malformed(:too_few_digits)
+  expect Date.read(each("1850–03", "1850\u{a0}"), :level_1) fails :malformed(:not_ascii)
+  other = each("?", "Y", "YULE", "C. 1850", "04-03-1850", "18?0", "1850-03-04T", "1850-")
+  expect Date.read(other, :level_1) fails :malformed(:other)
 }
 
 fn single_reading_of(text: Str) -> Text? { Date.read(text, :any_digit).single_reading(text) }

@@ -61,7 +61,7 @@ pub fn Entry.check(death: Str, burial: Str, options: Options) -> (Entry, List<Fi
   (entry, findings)
 }
 
-pub fn Cell.read(written: Str, leeway: Leeway?, x_rule: XRule = :level_1) -> Cell {
+pub fn Cell.read(written: Str, leeway: Leeway?, x_rule: XRule) -> Cell {
   spec spelled = spelling.normal_spelling(written.bytes)
   claim every span: Span {
     is_valid_as(written, span, leeway, x_rule) == (result.reading == :valid(span))

@@ -2,11 +2,11 @@ fn check(death: Str, burial: Str, leeway: Leeway? = none) -> List<Finding> {
   Entry.check(death, burial, Options { leeway, x_rule: :level_1, within: none }).1
 }
 
-expect Cell.read(" 1850-03-xx ?~", none).text == "1850-03-XX%"
+expect Cell.read(" 1850-03-xx ?~", none, :level_1).text == "1850-03-XX%"
 
 test "what isn't a valid date stays as it was written" {
   written = each(" 1850-13-xx ?~", "1850-21 ", "1851 / 1850", "illegible", " ")
-  expect Cell.read(written, none).text == written
+  expect Cell.read(written, none, :level_1).text == written
 }
 
 test "a burial that could be on the day of death, or after it, is in order" {

@@ -1,5 +1,5 @@
 fn verdict(a: Str, b: Str, days: DayCount, leeway: Leeway?) -> Verdict {
-  precedes_by_more_than(Date.read(a), Date.read(b), days, leeway)
+  precedes_by_more_than(Date.read(a, :level_1), Date.read(b, :level_1), days, leeway)
 }
 
 fn precedes(a: Str, b: Str, leeway: Leeway? = none) -> Bool {

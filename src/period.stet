@@ -15,7 +15,7 @@ type Digit = Int where 0 <= it <= 9
 type TwoDigits = Int where 0 <= it <= 99
 type FourDigits = Int where 0 <= it <= 9999
 
-pub fn Period.read(text: [u8], x_rule: XRule = :level_1) -> Period fails Problem {
+pub fn Period.read(text: [u8], x_rule: XRule) -> Period fails Problem {
   // In level 1's forms, the period has every day that agrees with the written digits, and no other.
   claim if succeeds and has_level_1_form(unsigned(text)) {
     every day: Day { agrees(text, day) == result.holds(day) }

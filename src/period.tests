@@ -1,5 +1,5 @@
 fn days_of(text: Str) -> Text {
-  period = Period.read(text) catch problem { return problem.reason() }
+  period = Period.read(text, :level_1) catch problem { return problem.reason() }
   "{period.first} to {period.last}"
 }
 
@@ -36,5 +36,5 @@ test "an impossible date has its reason" {
 
 test "nothing else is read as a date" {
   text = each("", "-", "850", "1850-3", "1850-03-4", "1850-", "+1850", "--1850", "18S0", "1850.03")
-  expect Period.read(text) fails :malformed(:other)
+  expect Period.read(text, :level_1) fails :malformed(:other)
 }

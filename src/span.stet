@@ -17,7 +17,7 @@ fn Refusal.of(problem: Problem) -> Refusal { Refusal { problems: [problem] } }
 
 // `text` is in its normal spelling. An interval that runs backward is impossible only if its doubt
 // can't account for that, which depends on the leeway.
-pub fn Span.read(text: Str, leeway: Leeway?, x_rule: XRule = :level_1) -> Span fails Refusal {
+pub fn Span.read(text: Str, leeway: Leeway?, x_rule: XRule) -> Span fails Refusal {
   // Each end is read from its own side of the slash, and a span that's in order is never refused.
   claim every span: Span {
     (span.is_written_as(text.bytes, x_rule) and not span.runs_backward(leeway))

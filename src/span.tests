@@ -1,22 +1,23 @@
-fn read(text: Str) -> Span { Span.read(text, none) }
+fn read(text: Str) -> Span { Span.read(text, none, :level_1) }
 
 fn problems(text: Str, leeway: Leeway? = none) -> List<Problem> {
-  _ = Span.read(text, leeway) catch refusal { return refusal.problems }
+  _ = Span.read(text, leeway, :level_1) catch refusal { return refusal.problems }
   []
 }
 
-expect read("1850-03?") == Span { start: Date.read("1850-03?"), end: Date.read("1850-03?") }
+expect read("1850-03?")
+  == Span { start: Date.read("1850-03?", :level_1), end: Date.read("1850-03?", :level_1) }
 
 test "each end has its own precision and its own doubt" {
   expect read("1850-03-04/1851~")
-    == Span { start: Date.read("1850-03-04"), end: Date.read("1851~") }
+    == Span { start: Date.read("1850-03-04", :level_1), end: Date.read("1851~", :level_1) }
   expect read("184X?/1850-03-XX")
-    == Span { start: Date.read("184X?"), end: Date.read("1850-03-XX") }
+    == Span { start: Date.read("184X?", :level_1), end: Date.read("1850-03-XX", :level_1) }
 }
 
 test "an open or unknown end sets no limit" {
-  expect read(each("1850/..", "1850/")) == Span { start: Date.read("1850"), end: none }
-  expect read(each("../1850", "/1850")) == Span { start: none, end: Date.read("1850") }
+  expect read(each("1850/..", "1850/")) == Span { start: Date.read("1850", :level_1), end: none }
+  expect read(each("../1850", "/1850")) == Span { start: none, end: Date.read("1850", :level_1) }
 }
 
 test "the ends may overlap" {
@@ -31,7 +32,7 @@ test "an interval that definitely runs backward is impossible" {
 }
 
 test "doubt may account for an interval that runs backward" {
-  expect Span.read("1850-03-10~/1850-03-04", 6).ends_before_start(6) == :not_definitely
+  expect Span.read("1850-03-10~/1850-03-04", 6, :level_1).ends_before_start(6) == :not_definitely
   expect read("1850-03-10~/1850-03-04").ends_before_start(none) == :needs_leeway
 }
 
