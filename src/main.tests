@@ -423,14 +423,11 @@ test "--within takes only a whole number, 0 or more" with scenarios {
   })
 }
 
-test "every row comes back in order, and each remark has its line" (
-  register: Register,
-  run: Run,
-  leeway: Days?,
-) with scenarios {
-  (input, expected) = register.predict(run, leeway)
+test "every row comes back in order, and each remark has its line" (register: Register, run: Run)
+    with scenarios {
+  (input, expected) = register.predict(run)
   with_tool(() => {
-    expect run_command(run.arguments(leeway), input: input) == expected
+    expect run_command(run.arguments(), input: input) == expected
   })
 }
 
@@ -444,12 +441,11 @@ test "--within changes neither the register nor any other remark" (
   register: Register,
   run: Run,
   within: Days,
-  leeway: Days?,
 ) with scenarios {
-  (input, _) = register.predict(run, leeway)
+  (input, _) = register.predict(run)
   with_tool(() => {
-    plain = run_command(Run { ..run, within: none }.arguments(leeway), input: input)
-    strict = run_command(Run { ..run, within }.arguments(leeway), input: input)
+    plain = run_command(Run { ..run, within: none }.arguments(), input: input)
+    strict = run_command(Run { ..run, within }.arguments(), input: input)
     expect strict.stdout == plain.stdout
     expect other_remarks(strict) == other_remarks(plain)
     expect not plain.stderr.contains(": late: ") and not plain.stderr.contains(" after death ")

@@ -14,13 +14,16 @@ pub type Century = Int where -99 <= it <= 99
 pub type Year = Int where -9998 <= it <= 9999
 pub type Days = Int where 0 <= it <= 40
 
-// `any_digit` says whether the command is given --any-digit, and `within` is its --within, if any.
-pub data Run { era: Era, any_digit: Bool, within: Days? }
+// The era of a register's dates, and the options that the command is given.
+pub data Run { era: Era, leeway: Days?, any_digit: Bool, within: Days? }
 
-pub fn Run.arguments(self, leeway: Days?) -> Text {
+// The same run, but with each marked date taken at its word.
+pub fn Run.as_written(self) -> Run { Run { ..self, leeway: 0 } }
+
+pub fn Run.arguments(self) -> Text {
   var options = List<Text>()
   if @any_digit { options.push("--any-digit") }
-  if leeway is some(days) { options.push("--leeway {days}") }
+  if @leeway is some(days) { options.push("--leeway {days}") }
   if @within is some(days) { options.push("--within {days}") }
   options.join(" ")
 }
@@ -114,8 +117,8 @@ fn Sample.digits(self, run: Run) -> Text {
 fn Sample.written(self, run: Run) -> Text { "{@mark.indent}{@digits(run)}{@mark.written}" }
 
 // Returns the first and last possible day, or none if it could be any day.
-fn Sample.limits(self, run: Run, leeway: Days?) -> (Int, Int)? {
-  slack = if @mark.normal == "" { 0 } else { try leeway }
+fn Sample.limits(self, run: Run) -> (Int, Int)? {
+  slack = if @mark.normal == "" { 0 } else { try run.leeway }
   pattern = @digits(run).upper_ascii()
   years = years_that_fit(pattern)
   first_year = years.first_where(year => has_day(pattern, year)) else panic("a year fits")
@@ -185,16 +188,16 @@ fn When.normal(self, run: Run) -> Text {
   @text(date => date.digits(run).upper_ascii() + date.mark.normal)
 }
 
-fn When.earliest(self, run: Run, leeway: Days?) -> Int? {
+fn When.earliest(self, run: Run) -> Int? {
   match self {
-    :on(start) | :between(start, _) | :from(start) => (try start.limits(run, leeway)).0
+    :on(start) | :between(start, _) | :from(start) => (try start.limits(run)).0
     :until(_) => none
   }
 }
 
-fn When.latest(self, run: Run, leeway: Days?) -> Int? {
+fn When.latest(self, run: Run) -> Int? {
   match self {
-    :on(end) | :between(_, end) | :until(end) => (try end.limits(run, leeway)).1
+    :on(end) | :between(_, end) | :until(end) => (try end.limits(run)).1
     :from(_) => none
   }
 }
@@ -213,10 +216,8 @@ fn When.reading_notes(self, quoted: Str, run: Run) -> List<Text> {
   })
 }
 
-fn is_before(a: When, b: When, run: Run, leeway: Days?) -> Bool {
-  a.latest(run, leeway) is some(latest)
-    and b.earliest(run, leeway) is some(earliest)
-    and latest < earliest
+fn is_before(a: When, b: When, run: Run) -> Bool {
+  a.latest(run) is some(latest) and b.earliest(run) is some(earliest) and latest < earliest
 }
 
 // A date that has to be refused.
@@ -348,22 +349,22 @@ pub fn Cell.written(self, run: Run) -> Text {
   }
 }
 
-fn Cell.valid(self, run: Run, leeway: Days?) -> When? {
-  if self is :dated(when) and not is_before(when, when, run, leeway) { when } else { none }
+fn Cell.valid(self, run: Run) -> When? {
+  if self is :dated(when) and not is_before(when, when, run) { when } else { none }
 }
 
 // The cell as it should come back.
-pub fn Cell.normal(self, run: Run, leeway: Days?) -> Text {
-  if @valid(run, leeway) is some(when) { when.normal(run) } else { @written(run) }
+pub fn Cell.normal(self, run: Run) -> Text {
+  if @valid(run) is some(when) { when.normal(run) } else { @written(run) }
 }
 
-fn Cell.quoted(self, column: Str, run: Run, leeway: Days?) -> Text {
-  shown = @normal(run, leeway).replace("\t", "\u{fffd}").replace("\r\n", "\u{fffd}\u{fffd}")
+fn Cell.quoted(self, column: Str, run: Run) -> Text {
+  shown = @normal(run).replace("\t", "\u{fffd}").replace("\r\n", "\u{fffd}\u{fffd}")
   "{column} \"{shown}\""
 }
 
-fn Cell.remarks(self, column: Str, run: Run, leeway: Days?) -> List<Text> {
-  quoted = @quoted(column, run, leeway)
+fn Cell.remarks(self, column: Str, run: Run) -> List<Text> {
+  quoted = @quoted(column, run)
   match self {
     :blank(_) => ["note: {column} is blank, so the dates weren't compared"]
     :flawed(flaw, _, place) => {
@@ -377,44 +378,47 @@ fn Cell.remarks(self, column: Str, run: Run, leeway: Days?) -> List<Text> {
 
       lines
     }
-    :dated(when) if is_before(when, when, run, leeway) => [
+    :dated(when) if is_before(when, when, run) => [
       "impossible: {quoted}: the interval ends before it starts",
     ]
-    :dated(when) if leeway is none and is_before(when, when, run, 0) => when.reading_notes(
-      quoted, run,
-    ) + ["note: give --leeway to decide whether {quoted} ends before it starts"]
-    :dated(when) => when.reading_notes(quoted, run)
+    :dated(when) => {
+      var notes = when.reading_notes(quoted, run)
+      if run.leeway is none and is_before(when, when, run.as_written()) {
+        notes.push("note: give --leeway to decide whether {quoted} ends before it starts")
+      }
+
+      notes
+    }
   }
 }
 
-fn order_remark(death: Cell, burial: Cell, run: Run, leeway: Days?) -> Text? {
-  (died, buried) = (try death.valid(run, leeway), try burial.valid(run, leeway))
-  quoted_death = death.quoted("death", run, leeway)
-  quoted_burial = burial.quoted("burial", run, leeway)
-  if is_before(buried, died, run, leeway) {
+fn order_remark(death: Cell, burial: Cell, run: Run) -> Text? {
+  (died, buried) = (try death.valid(run), try burial.valid(run))
+  quoted_death = death.quoted("death", run)
+  quoted_burial = burial.quoted("burial", run)
+  if is_before(buried, died, run) {
     "conflict: {quoted_burial} is before {quoted_death}"
-  } else if leeway is none and is_before(buried, died, run, 0) {
+  } else if run.leeway is none and is_before(buried, died, run.as_written()) {
     "note: give --leeway to decide the order of {quoted_death} and {quoted_burial}"
   } else {
     none
   }
 }
 
-fn is_late(died: When, buried: When, allowed: Days, run: Run, leeway: Days?) -> Bool {
-  died.latest(run, leeway) is some(latest)
-    and buried.earliest(run, leeway) is some(earliest)
+fn is_late(died: When, buried: When, allowed: Days, run: Run) -> Bool {
+  died.latest(run) is some(latest)
+    and buried.earliest(run) is some(earliest)
     and earliest > latest + allowed
 }
 
-fn late_remark(death: Cell, burial: Cell, run: Run, leeway: Days?) -> Text? {
+fn late_remark(death: Cell, burial: Cell, run: Run) -> Text? {
   allowed = try run.within
-  (died, buried) = (try death.valid(run, leeway), try burial.valid(run, leeway))
+  (died, buried) = (try death.valid(run), try burial.valid(run))
   days: Text = if allowed == 1 { "1 day" } else { "{allowed} days" }
-  gap = "{burial.quoted("burial", run, leeway)} is more than {days} "
-    + "after {death.quoted("death", run, leeway)}"
-  if is_late(died, buried, allowed, run, leeway) {
+  gap = "{burial.quoted("burial", run)} is more than {days} " + "after {death.quoted("death", run)}"
+  if is_late(died, buried, allowed, run) {
     "late: {gap}"
-  } else if leeway is none and is_late(died, buried, allowed, run, 0) {
+  } else if run.leeway is none and is_late(died, buried, allowed, run.as_written()) {
     "note: give --leeway to decide whether {gap}"
   } else {
     none
@@ -422,35 +426,30 @@ fn late_remark(death: Cell, burial: Cell, run: Run, leeway: Days?) -> Text? {
 }
 
 // The report's lines about one entry, without their line number.
-pub fn remarks(death: Cell, burial: Cell, run: Run, leeway: Days?) -> List<Text> {
-  var lines = death.remarks("death", run, leeway) + burial.remarks("burial", run, leeway)
-  if order_remark(death, burial, run, leeway) is some(line) { lines.push(line) }
-  if late_remark(death, burial, run, leeway) is some(line) { lines.push(line) }
+pub fn remarks(death: Cell, burial: Cell, run: Run) -> List<Text> {
+  var lines = death.remarks("death", run) + burial.remarks("burial", run)
+  if order_remark(death, burial, run) is some(line) { lines.push(line) }
+  if late_remark(death, burial, run) is some(line) { lines.push(line) }
   lines
 }
 
-fn expect_as_modeled(death: Cell, burial: Cell, run: Run, leeway: Days?) {
-  header = "death,burial,name\n"
+fn check(text: Str, run: Run) -> register.Checked {
   x_rule: XRule = if run.any_digit { :any_digit } else { :level_1 }
-  checked = register.check(
-    "{header}\"{death.written(run)}\",\"{burial.written(run)}\",Bell",
-    Options { leeway, x_rule, within: run.within },
-  )
-  report_lines = report.write(checked).lines().map(line => copy line)
-
-  expect checked.normalized
-    == "{header}\"{death.normal(run, leeway)}\",\"{burial.normal(run, leeway)}\",Bell"
-  expect report_lines[..report_lines.size - 1]
-    == remarks(death, burial, run, leeway).map(remark => "line 2: {remark}")
+  register.check(text, Options { leeway: run.leeway, x_rule, within: run.within })
 }
 
-test "real dates are checked as the model says" (
-  death: When,
-  burial: When,
-  run: Run,
-  leeway: Days?,
-) {
-  expect_as_modeled(:dated(death), :dated(burial), run, leeway)
+fn expect_as_modeled(death: Cell, burial: Cell, run: Run) {
+  header = "death,burial,name\n"
+  checked = check("{header}\"{death.written(run)}\",\"{burial.written(run)}\",Bell", run)
+  report_lines = report.write(checked).lines().map(line => copy line)
+
+  expect checked.normalized == "{header}\"{death.normal(run)}\",\"{burial.normal(run)}\",Bell"
+  expect report_lines[..report_lines.size - 1]
+    == remarks(death, burial, run).map(remark => "line 2: {remark}")
+}
+
+test "real dates are checked as the model says" (death: When, burial: When, run: Run) {
+  expect_as_modeled(:dated(death), :dated(burial), run)
 }
 
 // Drawn dates are seldom exactly --within apart, so this puts a burial on each side of the limit.
@@ -461,12 +460,13 @@ test "a burial turns late on the day that the model says" (
   within: Days,
   leeway: Days?,
 ) {
-  run = Run { era, any_digit: false, within }
-  (_, latest) = death.limits(run, leeway else 0) else panic("with a leeway, any date has limits")
+  run = Run { era, leeway, any_digit: false, within }
+  limits = death.limits(if leeway is none { run.as_written() } else { run })
+  (_, latest) = limits else panic("with a leeway, any date has limits")
   last_in_time = latest + within + if mark.normal == "" { 0 } else { leeway else 0 }
   for offset in [last_in_time, last_in_time + 1].filter_map(day => Offset.of(day)) {
     burial = Sample { offset, form: :day, mark, blots: :clean }
-    expect_as_modeled(:dated(:on(death)), :dated(:on(burial)), run, leeway)
+    expect_as_modeled(:dated(:on(death)), :dated(:on(burial)), run)
   }
 }
 
@@ -477,11 +477,10 @@ test "no mark hides a conflict or a late burial in silence" (
   era: Era,
   within: Days,
 ) {
-  run = Run { era, any_digit: false, within }
+  run = Run { era, leeway: none, any_digit: false, within }
   plain = "death,burial\n{death.digits(run)},{burial.digits(run)}"
   marked = "death,burial\n\"{death.written(run)}\",\"{burial.written(run)}\""
-  options = Options { leeway: none, x_rule: :level_1, within }
-  expect register.check(marked, options).remarks.size == register.check(plain, options).remarks.size
+  expect check(marked, run).remarks.size == check(plain, run).remarks.size
 }
 
 test "a flawed date is left as written, and reported with its reason" (
@@ -490,10 +489,9 @@ test "a flawed date is left as written, and reported with its reason" (
   place: Place,
   other: Cell,
   run: Run,
-  leeway: Days?,
 ) {
-  expect_as_modeled(:flawed(flaw, mark, place), other, run, leeway)
-  expect_as_modeled(other, :flawed(flaw, mark, place), run, leeway)
+  expect_as_modeled(:flawed(flaw, mark, place), other, run)
+  expect_as_modeled(other, :flawed(flaw, mark, place), run)
 }
 
 test "two flawed ends are each reported, and the same reason just once" (
@@ -506,15 +504,14 @@ test "two flawed ends are each reported, and the same reason just once" (
     :flawed(start, mark, :start_of_flawed(end)),
     :flawed(end, mark, :start_of_flawed(end)),
     run,
-    none,
   )
 }
 
 test "the day after each month's last is impossible, in common, leap and century years" {
   era = Era.year(each(1850, 1852, 1900, 2000, 0, -100, -400, 9999))
-  run = Run { era, any_digit: each(false, true), within: none }
+  run = Run { era, leeway: none, any_digit: each(false, true), within: none }
   flaw = Flaw.past_month_end(each(1..=12), 1)
-  expect_as_modeled(:flawed(flaw, :sure, :alone), :blank(false), run, none)
+  expect_as_modeled(:flawed(flaw, :sure, :alone), :blank(false), run)
 }
 
 // Each way to write two digits, from 00 to XX.

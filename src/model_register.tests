@@ -116,14 +116,14 @@ fn Line.entry_text(
 }
 
 // The report's lines about this row, which starts on line `first`, or none if it isn't an entry.
-fn Line.remarks(self, first: Int, layout: Layout, run: Run, leeway: Days?) -> List<Text>? {
+fn Line.remarks(self, first: Int, layout: Layout, run: Run) -> List<Text>? {
   unchecked = "where the header has {layout.width()}, so the entry wasn't checked"
   match @row {
     :blank(_) => none
     :mixed(:blank(_), :blank(_)) if @others[..layout.width() - 2].all(other => other == :empty) =>
       none
-    :dated(death, burial) => model.remarks(:dated(death), :dated(burial), run, leeway)
-    :mixed(death, burial) => model.remarks(death, burial, run, leeway)
+    :dated(death, burial) => model.remarks(:dated(death), :dated(burial), run)
+    :mixed(death, burial) => model.remarks(death, burial, run)
     :extra_cell(_) => ["malformed: {layout.width() + 1} cells {unchecked}"]
     :one_cell => ["malformed: 1 cell {unchecked}"]
     :suspected(_, _, _) => {
@@ -141,7 +141,7 @@ pub fn ditto_remark(first: Int, last: Int) -> Text {
 }
 
 // Returns the file, and what the command should make of it.
-pub fn Register.predict(self, run: Run, leeway: Days?) -> (Text, CommandResult) {
+pub fn Register.predict(self, run: Run) -> (Text, CommandResult) {
   var header: Text = if @has_bom { "\u{feff}" } else { "" }
   for (row, end) in @above_header { header.add(row.written + end.written) }
   header.add("{@layout.arrange("death", " Burial", @headings).join(",")}\n")
@@ -149,14 +149,14 @@ pub fn Register.predict(self, run: Run, leeway: Days?) -> (Text, CommandResult) 
   var input = header, stdout = header, report = List<Text>(), entries = 0
   for at, line in @lines {
     number = input.count("\n") + 1
-    if line.remarks(number, @layout, run, leeway) is some(remarks) {
+    if line.remarks(number, @layout, run) is some(remarks) {
       entries += 1
       for remark in remarks { report.push("line {number}: {remark}") }
     }
 
     end = if at + 1 < @lines.size or @ends_last_line { line.end.written } else { "" }
     input.add(line.text(@layout, cell => cell.written(run), run) + end)
-    stdout.add(line.text(@layout, cell => cell.normal(run, leeway), run) + end)
+    stdout.add(line.text(@layout, cell => cell.normal(run), run) + end)
   }
 
   (input, outcome(stdout, report.map(remark => remark[..]), entries))
