@@ -1,6 +1,6 @@
 // These tests run the real main on a simulated machine.
 import server/scenarios { CommandResult, run_command, start_command, write_file }
-import ./model { Days, Run }
+import ./model_inputs { Days, Run }
 import ./model_ditto { Typed }
 import ./model_header { Heading }
 import ./model_quoting { Broken }

@@ -1,7 +1,8 @@
 // Models a whole register: the file, and all that the command should print for it. It writes the
 // CSV by hand, and leaves each entry's dates to the model in model.tests.
 import server/scenarios { CommandResult }
-import ./model { Cell, Days, Run, When }
+import ./model
+import ./model_inputs { Cell, Run, When }
 
 // A cell in a column that isn't a date, as it stands in the file.
 pub table Other     | written: Str {
@@ -156,7 +157,7 @@ pub fn Register.predict(self, run: Run) -> (Text, CommandResult) {
 
     end = if at + 1 < @lines.size or @ends_last_line { line.end.written } else { "" }
     input.add(line.text(@layout, cell => cell.written(run), run) + end)
-    stdout.add(line.text(@layout, cell => cell.normal(run), run) + end)
+    stdout.add(line.text(@layout, cell => model.normalized(cell, run), run) + end)
   }
 
   (input, outcome(stdout, report.map(remark => remark[..]), entries))
