@@ -1,5 +1,6 @@
 // These tests run the real main on a simulated machine.
 import server/scenarios { CommandResult, run_command, start_command, write_file }
+import ./command { checked, expect_remarks, lines, refusal, run_on_file, run_tool, with_tool }
 import ./model_inputs { Days, Run }
 import ./model_ditto { Typed }
 import ./model_header { Heading }
@@ -8,35 +9,15 @@ import ./model_register { Register, ditto_advice, ditto_remark }
 
 const tidy = "death,burial\n1850-03-04,1850-03-07\n"
 
-fn with_tool(scene: fn()) {
-  scenarios.run(main, autostart: false, files: [("tidy.csv", tidy)], scene)
-}
-
-fn lines(texts: [Str]) -> Text { texts.join("\n") + "\n" }
-
-fn run_tool(arguments: Str, input: [u8]) -> CommandResult {
-  var ran = CommandResult {}
-  with_tool(() => { ran = run_command(arguments, input: input) })
-  ran
-}
-
-// A run that prints this register and these remarks, with the summary and the exit code that go
-// with them. Unless `entries` says otherwise, each line below the header is an entry.
-fn checked(register: Str, remarks: [Str], entries: Int? = none) -> CommandResult {
-  model_register.outcome(register, remarks, entries else (register.lines().size - 1))
-}
-
 test "a register comes from a file or from standard input" with scenarios {
-  with_tool(() => {
-    expected = CommandResult {
-      stdout: tidy,
-      stderr: "1 entry: 0 burials before death, 0 other problems, 0 notes\n",
-    }
+  expected = CommandResult {
+    stdout: tidy,
+    stderr: "1 entry: 0 burials before death, 0 other problems, 0 notes\n",
+  }
 
-    expect run_command("tidy.csv") == expected
-    expect run_command("", input: tidy) == expected
-    expect run_command("-", input: tidy) == expected
-  })
+  expect run_on_file("", tidy) == expected
+  expect run_tool("", tidy) == expected
+  expect run_tool("-", tidy) == expected
 }
 
 test "each kind of remark has its line, its column and its reason" with scenarios {
@@ -56,10 +37,7 @@ test "each kind of remark has its line, its column and its reason" with scenario
     `line 7: malformed: 1 cell where the header has 2, so the entry wasn't checked`,
     `6 entries: 1 burial before death, 4 other problems, 3 notes`,
   ])
-  with_tool(() => {
-    expect run_command("", input: input)
-      == CommandResult { exit_code: 1, stdout: input, stderr: report }
-  })
+  expect run_tool("", input) == CommandResult { exit_code: 1, stdout: input, stderr: report }
 }
 
 test "words aren't called a set of dates or a time of day" with scenarios {
@@ -70,91 +48,57 @@ test "words aren't called a set of dates or a time of day" with scenarios {
     "Cy,[185x..1861],1850-03-04 9:30",
   ])
   usual = "expected YYYY, YYYY-MM or YYYY-MM-DD, with X for unspecified digits"
-  report = lines([
+  expect run_tool("", input) == checked(input, [
     "line 2: malformed: death \"[illegible]\": {usual}",
     "line 2: malformed: burial \"1850 see: note\": {usual}",
     "line 3: malformed: death \"[c. 1850]\": {usual}",
     "line 3: malformed: burial \"[...]\": {usual}",
     `line 4: unsupported: death "[185x..1861]": sets of dates aren't supported`,
     `line 4: unsupported: burial "1850-03-04 9:30": times of day aren't supported`,
-    `3 entries: 0 burials before death, 6 other problems, 0 notes`,
   ])
-  with_tool(() => {
-    expect run_command("", input: input)
-      == CommandResult { exit_code: 1, stdout: input, stderr: report }
-  })
 }
 
 test "a bad start doesn't hide an interval's bad end" with scenarios {
-  input = "death,burial\n1853-21/1853-02-30,1853-02-30/1853-13-01\n"
-  report = lines([
+  rows = ["1853-21/1853-02-30,1853-02-30/1853-13-01"]
+  expect_remarks("", rows, [
     `line 2: unsupported: death "1853-21/1853-02-30": seasons aren't supported`,
     `line 2: impossible: death "1853-21/1853-02-30": February 1853 has 28 days`,
     `line 2: impossible: burial "1853-02-30/1853-13-01": February 1853 has 28 days`,
     `line 2: impossible: burial "1853-02-30/1853-13-01": there is no month 13`,
-    `1 entry: 0 burials before death, 4 other problems, 0 notes`,
   ])
-  with_tool(() => {
-    expect run_command("", input: input)
-      == CommandResult { exit_code: 1, stdout: input, stderr: report }
-  })
 }
 
 test "leeway decides a doubtful conflict, and a note alone isn't a failure" with scenarios {
   input = "death,burial\n1850-03-11 ?~,1850-03-01\n"
-  with_tool(() => {
-    expect run_command("", input: input).exit_code == 0
-    expect run_command("--leeway 10", input: input).exit_code == 0
-    expect run_command("--leeway 9", input: input) == CommandResult {
-      exit_code: 1,
-      stdout: "death,burial\n1850-03-11%,1850-03-01\n",
-      stderr: lines([
-        `line 2: conflict: burial "1850-03-01" is before death "1850-03-11%"`,
-        `1 entry: 1 burial before death, 0 other problems, 0 notes`,
-      ]),
-    }
-  })
-}
-
-// The register comes back with only its x in capitals.
-fn expect_clean(arguments: Str, rows: [Str]) {
-  input = "death,burial\n" + lines(rows)
-  expect run_command(arguments, input: input) == CommandResult {
-    stdout: input.replace("x", "X"),
-    stderr: "{rows.size} entries: 0 burials before death, 0 other problems, 0 notes\n",
-  }
+  expect run_tool("", input).exit_code == 0
+  expect run_tool("--leeway 10", input).exit_code == 0
+  expect run_tool("--leeway 9", input) == checked("death,burial\n1850-03-11%,1850-03-01\n", [
+    `line 2: conflict: burial "1850-03-01" is before death "1850-03-11%"`,
+  ])
 }
 
 test "with --any-digit, an entry that could be in order passes" with scenarios {
-  with_tool(() => {
-    expect_clean("--any-digit", [
-      "1850-03-1x,1850-03-10", "185x-03,1850-03-01", "1850-xx-31,1850-01-31", "1xxx,xxxx-xx-04",
-      "-00x0,-0090-01-01", "1850-11-30,1850-x1",
-    ])
-    expect_clean("--leeway 3 --any-digit", [
-      "1850-03-2x~,1850-03-17", "1850-03-19,1850-03-15/1850-03-1x", "1850-03-2x/..,1850-03-1x?",
-    ])
+  unmarked = [
+    "1850-03-1x,1850-03-10", "185x-03,1850-03-01", "1850-xx-31,1850-01-31", "1xxx,xxxx-xx-04",
+    "-00x0,-0090-01-01", "1850-11-30,1850-x1",
+  ]
+  expect_remarks("--any-digit", unmarked, [])
 
-    write_file("register.csv", "name,death,burial\nBen, 18x0-03-04 ?~,1850-03-07\n")
-    expect run_command("--any-digit register.csv") == CommandResult {
-      stdout: "name,death,burial\nBen,18X0-03-04%,1850-03-07\n",
-      stderr: "1 entry: 0 burials before death, 0 other problems, 0 notes\n",
-    }
-  })
+  rough = [
+    "1850-03-2x~,1850-03-17", "1850-03-19,1850-03-15/1850-03-1x", "1850-03-2x/..,1850-03-1x?",
+  ]
+  expect_remarks("--leeway 3 --any-digit", rough, [])
+
+  expect run_on_file("--any-digit", "name,death,burial\nBen, 18x0-03-04 ?~,1850-03-07\n")
+    == checked("name,death,burial\nBen,18X0-03-04%,1850-03-07\n", [])
 }
 
 test "with --any-digit, only real days can put an entry in order" with scenarios {
-  with_tool(() => {
-    expect run_command("--any-digit", input: "death,burial\n18xx-02-29,1804-02-28\n")
-      == CommandResult {
-        exit_code: 1,
-        stdout: "death,burial\n18XX-02-29,1804-02-28\n",
-        stderr: lines([
-          `line 2: conflict: burial "1804-02-28" is before death "18XX-02-29"`,
-          `1 entry: 1 burial before death, 0 other problems, 0 notes`,
-        ]),
-      }
-  })
+  expect_remarks(
+    "--any-digit",
+    ["18xx-02-29,1804-02-28"],
+    [`line 2: conflict: burial "1804-02-28" is before death "18XX-02-29"`],
+  )
 }
 
 test "with --any-digit, a refused date comes back as written, with its reason" with scenarios {
@@ -163,7 +107,7 @@ test "with --any-digit, a refused date comes back as written, with its reason" w
     "1850-03-2x/1850-03-1x,1850-xx-32", "1850-2x,1850-03-1xT10:00",
   ])
   no_leap_year = "29 February needs a Gregorian leap year, and none fits"
-  report = lines([
+  remarks = [
     `line 2: impossible: death "1850-02-3x": no month that fits 02 ever has a day 3X`,
     `line 2: impossible: burial "185x-04-31": no month that fits 04 ever has a day 31`,
     "line 3: impossible: death \"18x1-02-29\": {no_leap_year} 18X1",
@@ -175,38 +119,26 @@ test "with --any-digit, a refused date comes back as written, with its reason" w
     `line 6: unsupported: death "1850-2x": seasons aren't supported`,
     `line 6: unsupported: burial "1850-03-1xT10:00": times of day aren't supported`,
     `line 7: unsupported: death "185x-21": seasons aren't supported`,
-    `7 entries: 0 burials before death, 11 other problems, 0 notes`,
-  ])
-  with_tool(() => {
-    expect run_command("--any-digit", input: refused + "185x-21,1850-0x-04\n1x00-02-29,1850-0x\n")
-      == CommandResult {
-        exit_code: 1,
-        stdout: refused + "185x-21,1850-0X-04\n1X00-02-29,1850-0X\n",
-        stderr: report,
-      }
-  })
+  ]
+  expect run_tool("--any-digit", refused + "185x-21,1850-0x-04\n1x00-02-29,1850-0x\n")
+    == checked(refused + "185x-21,1850-0X-04\n1X00-02-29,1850-0X\n", remarks)
 }
 
 test "a single reading gets a note, which isn't a problem, and keeps its X" with scenarios {
   input = "death,burial\n1850-11-3x,1850-12-02\n1850-x3 ?,1850-04\n"
-  with_tool(() => {
-    expect run_command("--any-digit", input: input) == CommandResult {
-      stdout: "death,burial\n1850-11-3X,1850-12-02\n1850-X3?,1850-04\n",
-      stderr: lines([
-        `line 2: note: death "1850-11-3X" can only be "1850-11-30"`,
-        `line 3: note: death "1850-X3?" can only be "1850-03?"`,
-        `2 entries: 0 burials before death, 0 other problems, 2 notes`,
-      ]),
-    }
-  })
+  expect run_tool("--any-digit", input)
+    == checked("death,burial\n1850-11-3X,1850-12-02\n1850-X3?,1850-04\n", [
+      `line 2: note: death "1850-11-3X" can only be "1850-11-30"`,
+      `line 3: note: death "1850-X3?" can only be "1850-03?"`,
+    ])
 }
 
 test "each end with a single reading has its note, unless the cell is refused" with scenarios {
-  input = lines([
-    "death,burial", "1850-X2-29,1850-12-28", "1850-X3/1850-X3,../1850-X4~",
+  rows = [
+    "1850-X2-29,1850-12-28", "1850-X3/1850-X3,../1850-X4~",
     "1850-X4/1850-X3,1850-X3/1850-13", "1850-X4?/1850-03,", "1850-03-19/1850-03-1X,1850-03-X9",
-  ])
-  report = lines([
+  ]
+  expect_remarks("--any-digit", rows, [
     `line 2: note: death "1850-X2-29" can only be "1850-12-29"`,
     `line 2: conflict: burial "1850-12-28" is before death "1850-X2-29"`,
     `line 3: note: the start of death "1850-X3/1850-X3" can only be "1850-03"`,
@@ -217,95 +149,60 @@ test "each end with a single reading has its note, unless the cell is refused" w
     `line 5: note: the start of death "1850-X4?/1850-03" can only be "1850-04?"`,
     `line 5: note: give --leeway to decide whether death "1850-X4?/1850-03" ends before it starts`,
     `line 5: note: burial is blank, so the dates weren't compared`,
-    `5 entries: 1 burial before death, 2 other problems, 7 notes`,
   ])
-  with_tool(() => {
-    expect run_command("--any-digit", input: input)
-      == CommandResult { exit_code: 1, stdout: input, stderr: report }
-  })
 }
 
 test "without --any-digit, a misplaced X is refused, and I'm told of the option" with scenarios {
-  with_tool(() => {
-    expect run_command("", input: "death,burial\n1850-03-1x,1850-03-xx\n") == CommandResult {
-      exit_code: 1,
-      stdout: "death,burial\n1850-03-1x,1850-03-XX\n",
-      stderr: lines([
-        `line 2: unsupported: death "1850-03-1x": X can only end a lone year (185X, 18XX), or be `
-          + "a whole month or day (1850-03-XX, 1850-XX-XX), unless you give --any-digit",
-        `1 entry: 0 burials before death, 1 other problem, 0 notes`,
-      ]),
-    }
-  })
+  expect run_tool("", "death,burial\n1850-03-1x,1850-03-xx\n")
+    == checked("death,burial\n1850-03-1x,1850-03-XX\n", [
+      `line 2: unsupported: death "1850-03-1x": X can only end a lone year (185X, 18XX), or be `
+        + "a whole month or day (1850-03-XX, 1850-XX-XX), unless you give --any-digit",
+    ])
 }
 
 test "with --within, a slip in the burial's year is pointed out" with scenarios {
   before = "name,death,burial\nAnn,1850-03-01,1850-03-04\nBen,1850-03-04,"
-  with_tool(() => {
-    write_file("register.csv", "{before} 1950-03-07\n")
-    expect run_command("--within 30 register.csv") == CommandResult {
-      exit_code: 1,
-      stdout: "{before}1950-03-07\n",
-      stderr: lines([
-        `line 3: late: burial "1950-03-07" is more than 30 days after death "1850-03-04"`,
-        `2 entries: 0 burials before death, 1 other problem, 0 notes`,
-      ]),
-    }
-
-    expect_clean("", ["1850-03-04,1950-03-07", "-9999,9999"])
-  })
+  expect run_on_file("--within 30", "{before} 1950-03-07\n") == checked("{before}1950-03-07\n", [
+    `line 3: late: burial "1950-03-07" is more than 30 days after death "1850-03-04"`,
+  ])
+  expect_remarks("", ["1850-03-04,1950-03-07", "-9999,9999"], [])
 }
 
 test "an entry that could be in time isn't late" with scenarios {
-  with_tool(() => {
-    expect_clean("--within 7", [
-      "1852-02-25,1852-03-03", "1900-02-25,1900-03-04", "1850-12-28,1851-01-04",
-      "-0001-12-28,0000-01-04",
-    ])
-    expect_clean("--within 7", [
-      "1850-03,1850-04-07", "185x,1860-01-07", "1850-12-25,1851",
-      "1850-03-01/1850-03-10,1850-03-17/1850-06", "1850/..,1950", "1850/,1950", "1850,../1950",
-      "1850,/1950",
-    ])
-    expect_clean("--within {Int.max_value()} --leeway {Int.max_value()}", [
-      "-9999,9999", "1850?,1950~",
-    ])
-  })
-}
+  exact = [
+    "1852-02-25,1852-03-03", "1900-02-25,1900-03-04", "1850-12-28,1851-01-04",
+    "-0001-12-28,0000-01-04",
+  ]
+  expect_remarks("--within 7", exact, [])
 
-// The register comes back with only its x in capitals, and has problems.
-fn expect_problems(arguments: Str, rows: [Str], report: [Str]) {
-  input = "death,burial\n" + lines(rows)
-  expect run_command(arguments, input: input)
-    == CommandResult { exit_code: 1, stdout: input.replace("x", "X"), stderr: lines(report) }
+  rough = [
+    "1850-03,1850-04-07", "185x,1860-01-07", "1850-12-25,1851",
+    "1850-03-01/1850-03-10,1850-03-17/1850-06", "1850/..,1950", "1850/,1950", "1850,../1950",
+    "1850,/1950",
+  ]
+  expect_remarks("--within 7", rough, [])
+
+  most = Int.max_value()
+  expect_remarks("--within {most} --leeway {most}", ["-9999,9999", "1850?,1950~"], [])
 }
 
 test "one day more is late, and a conflict is still just a conflict" with scenarios {
   rows = ["1852-02-25,1852-03-04", "1850-12-28,1851-01-05", "1950-03-04,1850-03-07"]
-  with_tool(() => {
-    expect_problems("--within 7", rows, [
-      `line 2: late: burial "1852-03-04" is more than 7 days after death "1852-02-25"`,
-      `line 3: late: burial "1851-01-05" is more than 7 days after death "1850-12-28"`,
-      `line 4: conflict: burial "1850-03-07" is before death "1950-03-04"`,
-      `3 entries: 1 burial before death, 2 other problems, 0 notes`,
-    ])
-    expect_problems(
-      "--within 0",
-      ["1850-03-04,1850-03-04", "1850-03-04,1850-03-05"],
-      [
-        `line 3: late: burial "1850-03-05" is more than 0 days after death "1850-03-04"`,
-        `2 entries: 0 burials before death, 1 other problem, 0 notes`,
-      ],
-    )
-    expect_problems(
-      "--within 1000",
-      ["1850-01-01,1852-09-27", "1850-01-01,1852-09-28"],
-      [
-        `line 3: late: burial "1852-09-28" is more than 1000 days after death "1850-01-01"`,
-        `2 entries: 0 burials before death, 1 other problem, 0 notes`,
-      ],
-    )
-  })
+  expect_remarks("--within 7", rows, [
+    `line 2: late: burial "1852-03-04" is more than 7 days after death "1852-02-25"`,
+    `line 3: late: burial "1851-01-05" is more than 7 days after death "1850-12-28"`,
+    `line 4: conflict: burial "1850-03-07" is before death "1950-03-04"`,
+  ])
+  expect_remarks(
+    "--within 0",
+    ["1850-03-04,1850-03-04", "1850-03-04,1850-03-05"],
+    [`line 3: late: burial "1850-03-05" is more than 0 days after death "1850-03-04"`],
+  )
+  expect_remarks(
+    "--within 1000",
+    ["1850-01-01,1852-09-27", "1850-01-01,1852-09-28"],
+    [`line 3: late: burial "1852-09-28" is more than 1000 days after death "1850-01-01"`],
+  )
 }
 
 test "a rough date can be late, and a blank or refused one can't" with scenarios {
@@ -313,16 +210,13 @@ test "a rough date can be late, and a blank or refused one can't" with scenarios
     "1850-03,1850-04-08", "1850-12-24,1851", "../1850-03-10,1850-03-18/..", ",1950",
     "1850-02-30,1950",
   ]
-  with_tool(() => {
-    expect_problems("--within 7", rows, [
-      `line 2: late: burial "1850-04-08" is more than 7 days after death "1850-03"`,
-      `line 3: late: burial "1851" is more than 7 days after death "1850-12-24"`,
-      `line 4: late: burial "1850-03-18/.." is more than 7 days after death "../1850-03-10"`,
-      `line 5: note: death is blank, so the dates weren't compared`,
-      `line 6: impossible: death "1850-02-30": February 1850 has 28 days`,
-      `5 entries: 0 burials before death, 4 other problems, 1 note`,
-    ])
-  })
+  expect_remarks("--within 7", rows, [
+    `line 2: late: burial "1850-04-08" is more than 7 days after death "1850-03"`,
+    `line 3: late: burial "1851" is more than 7 days after death "1850-12-24"`,
+    `line 4: late: burial "1850-03-18/.." is more than 7 days after death "../1850-03-10"`,
+    `line 5: note: death is blank, so the dates weren't compared`,
+    `line 6: impossible: death "1850-02-30": February 1850 has 28 days`,
+  ])
 }
 
 fn late_note(line: Int, burial: Str, days: Str, death: Str) -> Text {
@@ -331,26 +225,17 @@ fn late_note(line: Int, burial: Str, days: Str, death: Str) -> Text {
 }
 
 test "doubt needs leeway to prove a burial late" with scenarios {
-  with_tool(() => {
-    input = lines(["death,burial", "1850-03-04?,1950-03-07", "1850-03-04,1950-03-07~/1951"])
-    expect run_command("--within 7", input: input) == CommandResult {
-      stdout: input,
-      stderr: lines([
-        late_note(2, "1950-03-07", "7 days", "1850-03-04?"),
-        late_note(3, "1950-03-07~/1951", "7 days", "1850-03-04"),
-        `2 entries: 0 burials before death, 0 other problems, 2 notes`,
-      ]),
-    }
+  rows = ["1850-03-04?,1950-03-07", "1850-03-04,1950-03-07~/1951"]
+  expect_remarks("--within 7", rows, [
+    late_note(2, "1950-03-07", "7 days", "1850-03-04?"),
+    late_note(3, "1950-03-07~/1951", "7 days", "1850-03-04"),
+  ])
 
-    expect_problems(
-      "--within 7 --leeway 3",
-      ["1850-03-01~,1850-03-14?", "1850-03-01~,1850-03-15?"],
-      [
-        `line 3: late: burial "1850-03-15?" is more than 7 days after death "1850-03-01~"`,
-        `2 entries: 0 burials before death, 1 other problem, 0 notes`,
-      ],
-    )
-  })
+  expect_remarks(
+    "--within 7 --leeway 3",
+    ["1850-03-01~,1850-03-14?", "1850-03-01~,1850-03-15?"],
+    [`line 3: late: burial "1850-03-15?" is more than 7 days after death "1850-03-01~"`],
+  )
 }
 
 test "a mark doesn't hide a burial that's late as written" with scenarios {
@@ -358,77 +243,58 @@ test "a mark doesn't hide a burial that's late as written" with scenarios {
     "name,death,burial", "Ann,1850-03-04?,1950-03-07", "Ben,1850-03-04?,1850-04-03",
     "Cy,1850-03-04,1850-04-04~", "Di,1850?/..,1950",
   ])
-  report = lines([
+  expect run_tool("--within 30", input) == checked(input, [
     late_note(2, "1950-03-07", "30 days", "1850-03-04?"),
     late_note(4, "1850-04-04~", "30 days", "1850-03-04"),
-    `4 entries: 0 burials before death, 0 other problems, 2 notes`,
   ])
-  with_tool(() => {
-    expect run_command("--within 30", input: input)
-      == CommandResult { stdout: input, stderr: report }
-  })
 }
 
 test "a note that asks for leeway stands where the late line would" with scenarios {
   ben = "Ben,1850-03-01?/1850-03-04,1850-03-06/1850-03-09~"
   input = lines(["name,death,burial", "Ann,1850-11-3x ?~,1850-12-02", ben])
-  with_tool(() => {
-    expect run_command("--any-digit --within 1", input: input) == CommandResult {
-      exit_code: 1,
-      stdout: lines(["name,death,burial", "Ann,1850-11-3X%,1850-12-02", ben]),
-      stderr: lines([
-        `line 2: note: death "1850-11-3X%" can only be "1850-11-30%"`,
-        late_note(2, "1850-12-02", "1 day", "1850-11-3X%"),
-        `line 3: late: burial "1850-03-06/1850-03-09~" is more than 1 day after death `
-          + `"1850-03-01?/1850-03-04"`,
-        `2 entries: 0 burials before death, 1 other problem, 2 notes`,
-      ]),
-    }
-  })
+  expect run_tool("--any-digit --within 1", input)
+    == checked(lines(["name,death,burial", "Ann,1850-11-3X%,1850-12-02", ben]), [
+      `line 2: note: death "1850-11-3X%" can only be "1850-11-30%"`,
+      late_note(2, "1850-12-02", "1 day", "1850-11-3X%"),
+      `line 3: late: burial "1850-03-06/1850-03-09~" is more than 1 day after death `
+        + `"1850-03-01?/1850-03-04"`,
+    ])
 }
 
 test "a late entry's line comes after its notes" with scenarios {
-  with_tool(() => {
-    expect_problems(
-      "--any-digit --within 1",
-      ["1850-03-1x,1850-03-20", "1850-11-3x,1850-12-02"],
-      [
-        `line 3: note: death "1850-11-3X" can only be "1850-11-30"`,
-        `line 3: late: burial "1850-12-02" is more than 1 day after death "1850-11-3X"`,
-        `2 entries: 0 burials before death, 1 other problem, 1 note`,
-      ],
-    )
+  expect_remarks(
+    "--any-digit --within 1",
+    ["1850-03-1x,1850-03-20", "1850-11-3x,1850-12-02"],
+    [
+      `line 3: note: death "1850-11-3X" can only be "1850-11-30"`,
+      `line 3: late: burial "1850-12-02" is more than 1 day after death "1850-11-3X"`,
+    ],
+  )
 
-    // The mark is on the death's start, which has no bearing on its latest day.
-    expect_problems(
-      "--within 7",
-      ["1852?/1850,1851-02"],
-      [
-        `line 2: note: give --leeway to decide whether death "1852?/1850" ends before it starts`,
-        `line 2: note: give --leeway to decide the order of death "1852?/1850" and burial "1851-02"`,
-        `line 2: late: burial "1851-02" is more than 7 days after death "1852?/1850"`,
-        `1 entry: 0 burials before death, 1 other problem, 2 notes`,
-      ],
-    )
-  })
+  // The mark is on the death's start, which has no bearing on its latest day.
+  expect_remarks(
+    "--within 7",
+    ["1852?/1850,1851-02"],
+    [
+      `line 2: note: give --leeway to decide whether death "1852?/1850" ends before it starts`,
+      `line 2: note: give --leeway to decide the order of death "1852?/1850" and burial "1851-02"`,
+      `line 2: late: burial "1851-02" is more than 7 days after death "1852?/1850"`,
+    ],
+  )
 }
 
 test "--within takes only a whole number, 0 or more" with scenarios {
-  with_tool(() => {
-    for days in ["-1", "1.5", "7d", "1e3", "99999999999999999999", ""] {
-      ran = run_command("--within {days}", input: tidy)
-      expect ran is CommandResult { exit_code: 2, stdout: "", .. }
-      expect ran.stderr.contains("--within")
-    }
-  })
+  for days in ["-1", "1.5", "7d", "1e3", "99999999999999999999", ""] {
+    ran = run_tool("--within {days}", tidy)
+    expect ran is CommandResult { exit_code: 2, stdout: "", .. }
+    expect ran.stderr.contains("--within")
+  }
 }
 
 test "every row comes back in order, and each remark has its line" (register: Register, run: Run)
     with scenarios {
   (input, expected) = register.predict(run)
-  with_tool(() => {
-    expect run_command(run.arguments(), input: input) == expected
-  })
+  expect run_tool(run.arguments(), input) == expected
 }
 
 // The report's lines, apart from its summary and those about entries that are or may be late.
@@ -443,39 +309,28 @@ test "--within changes neither the register nor any other remark" (
   within: Days,
 ) with scenarios {
   (input, _) = register.predict(run)
-  with_tool(() => {
-    plain = run_command(Run { ..run, within: none }.arguments(), input: input)
-    strict = run_command(Run { ..run, within }.arguments(), input: input)
-    expect strict.stdout == plain.stdout
-    expect other_remarks(strict) == other_remarks(plain)
-    expect not plain.stderr.contains(": late: ") and not plain.stderr.contains(" after death ")
-  })
+  plain = run_tool(Run { ..run, within: none }.arguments(), input)
+  strict = run_tool(Run { ..run, within }.arguments(), input)
+  expect strict.stdout == plain.stdout
+  expect other_remarks(strict) == other_remarks(plain)
+  expect not plain.stderr.contains(": late: ") and not plain.stderr.contains(" after death ")
 }
 
 test "a cell can't add a line to the report, or drive the terminal" with scenarios {
-  with_tool(() => {
-    report = run_command("", input: "death,burial\n\"a\nline 9\u{1b}[2J\",1850\n").stderr
-    expect report.lines().size == 2 and not report.contains("\u{1b}")
-  })
-}
-
-fn refusal(message: Str) -> CommandResult {
-  CommandResult { exit_code: 2, stderr: "burial-dates: {message}\n" }
+  report = run_tool("", "death,burial\n\"a\nline 9\u{1b}[2J\",1850\n").stderr
+  expect report.lines().size == 2 and not report.contains("\u{1b}")
 }
 
 test "what can't be read prints no register, and exits with 2" with scenarios {
-  with_tool(() => {
-    expect run_command("x") == refusal(`"x": no such file or folder`)
-    expect run_command("") == refusal("the header has no column named death")
-    expect run_command("", input: "death,burial,burial")
-      == refusal("the header has more than one column named burial")
-    expect run_command("", input: [0xff]) == refusal("line 1: the text isn't UTF-8")
-    expect run_command("", input: tidy + "\"") == refusal("line 3: a quote isn't closed")
-    for leeway in ["-1", "1.5", "1y", "99999999999999999999"] {
-      expect run_command("--leeway {leeway} tidy.csv")
-        is CommandResult { exit_code: 2, stdout: "", .. }
-    }
-  })
+  expect run_tool("x", "") == refusal(`"x": no such file or folder`)
+  expect run_tool("", "") == refusal("the header has no column named death")
+  expect run_tool("", "death,burial,burial")
+    == refusal("the header has more than one column named burial")
+  expect run_tool("", [0xff]) == refusal("line 1: the text isn't UTF-8")
+  expect run_tool("", tidy + "\"") == refusal("line 3: a quote isn't closed")
+  for leeway in ["-1", "1.5", "1y", "99999999999999999999"] {
+    expect run_on_file("--leeway {leeway}", tidy) is CommandResult { exit_code: 2, stdout: "", .. }
+  }
 }
 
 fn near_miss(column: Str, shown: Str) -> CommandResult {
@@ -486,25 +341,19 @@ fn near_miss(column: Str, shown: Str) -> CommandResult {
 }
 
 test "a missing column's name is pointed out in the first cell that has it" with scenarios {
-  with_tool(() => {
-    expect run_command("", input: "name;death;burial\nAnn;1850-03-01;1850-03-04\n")
-      == near_miss("death", "name;death;burial")
-    expect run_command(
-      "",
-      input: "name,Death,Date of Burial,burial place\nAnn,1850-03-01,1850-03-04,Leeds\n",
-    ) == near_miss("burial", "Date of Burial")
-  })
+  expect run_tool("", "name;death;burial\nAnn;1850-03-01;1850-03-04\n")
+    == near_miss("death", "name;death;burial")
+  expect run_tool("", "name,Death,Date of Burial,burial place\nAnn,1850-03-01,1850-03-04,Leeds\n")
+    == near_miss("burial", "Date of Burial")
 }
 
 test "I'm never just told that a column is missing, if I can see its name" (headings: List<Heading>)
     with scenarios {
-  with_tool(() => {
-    ran = run_command("", input: model_header.header(headings))
-    match model_header.complaint(headings) {
-      some(message) => expect ran == refusal(message)
-      none => expect ran.exit_code == 0
-    }
-  })
+  ran = run_tool("", model_header.header(headings))
+  match model_header.complaint(headings) {
+    some(message) => expect ran == refusal(message)
+    none => expect ran.exit_code == 0
+  }
 }
 
 fn ditto_line(first: Int, last: Int) -> Text { "line {first}: {ditto_remark(first, last)}" }
@@ -523,12 +372,7 @@ test "ditto marks that hide an entry are reported" with scenarios {
     `Ben,",1850-03-10,1850-03-05`,
     `Cy,",1850-04-01,1850-04-03`,
   ])
-  report = lines([ditto_line(3, 4), "2 entries: 0 burials before death, 1 other problem, 0 notes"])
-  with_tool(() => {
-    write_file("register.csv", input)
-    expect run_command("register.csv")
-      == CommandResult { exit_code: 1, stdout: input, stderr: report }
-  })
+  expect run_on_file("", input) == checked(input, [ditto_line(3, 4)], entries: 2)
 }
 
 test "joined lines come back as they were, and the entries around them are checked" with scenarios {
@@ -541,35 +385,19 @@ test "joined lines come back as they were, and the entries around them are check
     `Cy,",185x,1860`,
     `Eve,Hull,1851-06,1851-05-30`,
   ])
-  with_tool(() => {
-    expect run_command("", input: "{before}xx{joined}Di,1850?~,1851,age\r\n") == CommandResult {
-      exit_code: 1,
-      stdout: "{before}XX{joined}Di,1850%,1851,age\r\n",
-      stderr: lines([
-        ditto_line(3, 4),
-        "3 entries: 0 burials before death, 1 other problem, 0 notes",
-      ]),
-    }
+  expect run_tool("", "{before}xx{joined}Di,1850?~,1851,age\r\n")
+    == checked("{before}XX{joined}Di,1850%,1851,age\r\n", [ditto_line(3, 4)], entries: 3)
 
-    expect run_command("", input: padded) == CommandResult {
-      exit_code: 1,
-      stdout: padded,
-      stderr: lines([
-        ditto_line(2, 4),
-        `line 5: conflict: burial "1851-05-30" is before death "1851-06"`,
-        `2 entries: 1 burial before death, 1 other problem, 0 notes`,
-      ]),
-    }
-  })
+  expect run_tool("", padded) == checked(
+    padded,
+    [ditto_line(2, 4), `line 5: conflict: burial "1851-05-30" is before death "1851-06"`],
+    entries: 2,
+  )
 }
 
 test "ditto marks in different columns are reported, and not the number of cells" with scenarios {
   input = lines([`name,abode,death,burial`, `Ben,",1850-03-10,1850-03-15`, `Cy,Leeds,1850-04-01,"`])
-  report = lines([ditto_line(2, 3), "1 entry: 0 burials before death, 1 other problem, 0 notes"])
-  with_tool(() => {
-    expect run_command("", input: input)
-      == CommandResult { exit_code: 1, stdout: input, stderr: report }
-  })
+  expect run_tool("", input) == checked(input, [ditto_line(2, 3)], entries: 1)
 }
 
 test "a long remark, a leading comma and a quoted ditto are ordinary cells" with scenarios {
@@ -580,34 +408,24 @@ test "a long remark, a leading comma and a quoted ditto are ordinary cells" with
     `Ben,"""",185x,1860`,
     `Cy,"""",1850-04-01,1850-04-03`,
   ])
-  with_tool(() => {
-    for (input, entries) in [(remark, "1 entry"), (quoted, "3 entries")] {
-      expect run_command("", input: input) == CommandResult {
-        stdout: input.replace("x", "X"),
-        stderr: "{entries}: 0 burials before death, 0 other problems, 0 notes\n",
-      }
-    }
-  })
+  expect run_tool("", remark) == checked(remark.replace("x", "X"), [], entries: 1)
+  expect run_tool("", quoted) == checked(quoted.replace("x", "X"), [])
 }
 
-// README.md and NOTES.md give this limit, so they have to change if it does.
+// README.md gives this limit, so it has to change if the limit does.
 test "a quote before anything else joins entries, and only their count shows it" with scenarios {
   (first, second) = each((`" Smith`, `John "`), (`"?`, `"`), (`"""`, `"""`), ("\"\u{a0}", `"`))
   input =
     lines(["name,death,burial", "{first},1850-03-10,1850-03-05", "{second},1850-04-01,1850-04-03"])
-  with_tool(() => {
-    expect run_command("", input: input) == CommandResult {
-      stdout: input,
-      stderr: "1 entry: 0 burials before death, 0 other problems, 0 notes\n",
-    }
-  })
+  expect run_tool("", input) == CommandResult {
+    stdout: input,
+    stderr: "1 entry: 0 burials before death, 0 other problems, 0 notes\n",
+  }
 }
 
 test "a ditto mark that's left open is broken quoting, even after a pair" with scenarios {
   input = lines([`name,death,burial`, `",1850,1851`, `",1850,1851`, `",1850,1851`])
-  with_tool(() => {
-    expect run_command("", input: input) == refusal("line 4: a quote isn't closed")
-  })
+  expect run_tool("", input) == refusal("line 4: a quote isn't closed")
 }
 
 test "a ditto mark isn't blamed on the next quoted cell" with scenarios {
@@ -615,13 +433,10 @@ test "a ditto mark isn't blamed on the next quoted cell" with scenarios {
   sound = "Cy,York,1850-04-01,1850-04-03\n"
   quoted = lines([`Di,"Kirkgate, Leeds",1850-05-01,1850-05-03`])
   reason = "there's text after a cell's closing quote"
-  with_tool(() => {
-    write_file("register.csv", before + sound + quoted)
-    expect run_command("register.csv")
-      == refusal("line 2: a quote joins this line to line 4, where {reason}")
-    expect run_command("", input: before + sound.repeat(5000) + quoted)
-      == refusal("line 2: a quote joins this line to line 5003, where {reason}")
-  })
+  expect run_on_file("", before + sound + quoted)
+    == refusal("line 2: a quote joins this line to line 4, where {reason}")
+  expect run_tool("", before + sound.repeat(5000) + quoted)
+    == refusal("line 2: a quote joins this line to line 5003, where {reason}")
 }
 
 test "a sound cell of several lines isn't blamed for a later row's quotes" with scenarios {
@@ -632,44 +447,40 @@ test "a sound cell of several lines isn't blamed for a later row's quotes" with 
     `Cy,York,1850-04-01,1850-04-03`,
     `Di,", near Leeds",1850-05-01,1850-05-03`,
   ])
-  with_tool(() => {
-    expect run_command("", input: (before + joined).replace("\n", "\r\n")) == refusal(
-      "line 5: a quote joins this line to line 7, where an unquoted cell contains a quote"
-    )
-    expect run_command("", input: before + lines([`Ben,"Leeds" parish,1850-03-10,1850-03-15`]))
-      == refusal("line 4: there's text after a cell's closing quote")
-  })
+  expect run_tool("", (before + joined).replace("\n", "\r\n"))
+    == refusal("line 5: a quote joins this line to line 7, where an unquoted cell contains a quote")
+  expect run_tool("", before + lines([`Ben,"Leeds" parish,1850-03-10,1850-03-15`]))
+    == refusal("line 4: there's text after a cell's closing quote")
 }
 
 test "however the quoting is broken, I'm told where its row starts" (broken: Broken)
     with scenarios {
   (input, message) = broken.predict()
-  with_tool(() => { expect run_command("", input: input) == refusal(message) })
+  expect run_tool("", input) == refusal(message)
 }
 
 test "ditto marks that hide an entry in the header stop the run" with scenarios {
   input = lines([`name,death,burial,"`, `Ben,1850-03-10,1850-03-05,"`, `Cy,1850,1851,age`])
-  with_tool(() => { expect run_command("", input: input) == ditto_refusal(1, 2) })
+  expect run_tool("", input) == ditto_refusal(1, 2)
 }
 
 test "wherever ditto marks join lines, I'm told where, and the register never passes" (typed: Typed)
     with scenarios {
   page = typed.page()
-  with_tool(() => {
-    ran = run_command("", input: page.text)
-    if page.joins is [(1, last), ..] {
-      expect ran == ditto_refusal(1, last)
-    } else {
-      expect ran.stderr.lines().filter(line => line.contains("ditto")).join("\n")
-        == page.joins.map(((first, last)) => ditto_line(first, last)).join("\n")
-      expect ran.exit_code == 1 or page.joins.is_empty()
-      expect ran.stdout == page.text
-    }
-  })
+  ran = run_tool("", page.text)
+  if page.joins is [(1, last), ..] {
+    expect ran == ditto_refusal(1, last)
+  } else {
+    expect ran.stderr.lines().filter(line => line.contains("ditto")).join("\n")
+      == page.joins.map(((first, last)) => ditto_line(first, last)).join("\n")
+    expect ran.exit_code == 1 or page.joins.is_empty()
+    expect ran.stdout == page.text
+  }
 }
 
 test "a reader that goes away ends the tool with 141" with scenarios {
   with_tool(() => {
+    write_file("tidy.csv", tidy)
     process = start_command("tidy.csv")
     process.close_output()
     expect process.wait_for_exit(1m) == 141
