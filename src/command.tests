@@ -3,6 +3,8 @@ import server/scenarios { CommandResult, run_command, write_file }
 import ./main
 import ./model_register
 
+pub const tidy = "death,burial\n1850-03-04,1850-03-07\n"
+
 pub fn with_tool(scene: fn()) { scenarios.run(main.main, autostart: false, scene) }
 
 // Gives the command the register on standard input.
