@@ -25,73 +25,48 @@ pub type Unreadable =
   | misnamed_column(Event, heading: Text)
   | repeated_column(Event)
 
-pub fn check(contents: [u8], options: Options) -> Checked fails Unreadable {
-  text = contents.utf8() else fail Unreadable.not_utf8(first_line_not_utf8(contents))
-  var rows = csv.reader(text, ',')
-  header: List<Text> = if next_filled_row(edit rows) { copy rows.row } else { [] }
-  if header.any(cell => is_suspected_ditto(cell)) {
-    fail Unreadable.ditto_in_header(rows.line, last_line(rows))
-  }
+// Where the header puts the two dates, and how many columns it has in all.
+data Columns { death: Size, burial: Size, count: Size }
 
-  death_column = find_column(header, :death)
-  burial_column = find_column(header, :burial)
+pub fn check(contents: [u8], options: Options) -> Checked fails Unreadable {
+  text = decode(contents)
+  var rows = csv.reader(text, ',')
+  columns = read_header(edit rows)
 
   var entry_count = 0, remarks = List<Remark>(), changes = List<csv.Change>()
   while next_filled_row(edit rows) {
     entry_count += 1
-
-    // This may be several entries run together, so nothing else about it can be trusted.
-    if rows.row.any(cell => is_suspected_ditto(cell)) {
-      remarks.push(Remark { line: rows.line, topic: :suspected_ditto(last_line(rows)) })
-      continue
-    }
-
-    // A stray or missing comma shifts the columns, so there's no telling which cells are the dates.
-    if rows.row.size != header.size {
-      remarks.push(Remark { line: rows.line, topic: :cell_count(rows.row.size, header.size) })
-      continue
-    }
-
-    (entry, findings) = Entry.check(rows.row[death_column], rows.row[burial_column], options)
-    for finding in take findings {
-      cells = Cells { death: entry.death.text, burial: entry.burial.text }
-      remarks.push(Remark { line: rows.line, topic: :dates(cells, finding) })
-    }
-
-    for (column, event) in [(death_column, Event.death), (burial_column, Event.burial)] {
-      normal = entry.cell(event).text
-      if normal != rows.row[column] { changes.push(:set(rows.row_number, column, normal)) }
+    match why_set_aside(rows, columns) {
+      some(topic) => remarks.push(Remark { line: rows.line, topic })
+      none => check_dates(rows, columns, options, edit remarks, edit changes)
     }
   }
 
-  normalized = csv.with_changes(text, csv.Writer.for_programs(','), changes) catch _ {
-    panic("the whole text was just read, and each change is to one of its rows")
+  Checked { normalized: rewrite(text, changes), entry_count, remarks }
+}
+
+fn decode(contents: [u8]) -> Str {
+  contents.utf8() else fail Unreadable.not_utf8(first_line_not_utf8(contents))
+}
+
+fn first_line_not_utf8(contents: [u8]) -> Int {
+  var number = 1
+  for line in contents.split('\n') {
+    if line.utf8() is none { break }
+    number += 1
   }
 
-  Checked { normalized, entry_count, remarks }
+  number
 }
 
-// A row whose cells are all blank is neither the header nor an entry.
-fn next_filled_row(edit rows: csv.Reader) -> Bool {
-  loop {
-    // The error has the line on which the reader gave up, which may be far below the stray quote.
-    has_row = rows.next() catch error { fail Unreadable.not_csv(rows.line, error) }
-    if not has_row { return false }
-    if not rows.row.all(cell => cell.is_blank()) { return true }
-  }
+fn read_header(edit rows: csv.Reader) -> Columns {
+  if not next_filled_row(edit rows) { fail Unreadable.missing_column(:death) }
+  if has_suspected_ditto(rows.row) { fail Unreadable.ditto_in_header(rows.line, last_line(rows)) }
+
+  death = find_column(rows.row, :death)
+  burial = find_column(rows.row, :burial)
+  Columns { death, burial, count: rows.row.size }
 }
-
-const padding = ascii_set(" \t")
-
-// A bare " that's typed as a ditto mark opens a quoted cell, which runs on to the next one. That
-// cell begins with what followed the mark: the next comma, or the end of its line.
-fn is_suspected_ditto(cell: Str) -> Bool {
-  rest = cell.bytes[cell.bytes.skip(0, padding)..]
-  (rest.starts_with(",") or rest.starts_with("\n") or rest.starts_with("\r\n")) and rest.has('\n')
-}
-
-// The line on which the current row ends.
-fn last_line(rows: csv.Reader) -> Int { rows.line + rows.row.sum(cell => cell.count("\n")) }
 
 fn find_column(header: [Text], event: Event) -> Size {
   column =
@@ -112,12 +87,64 @@ fn why_missing(header: [Text], event: Event) -> Unreadable {
 
 fn is_column_for(name: Str, event: Event) -> Bool { name.trim().equals_no_case_ascii(event.name) }
 
-fn first_line_not_utf8(contents: [u8]) -> Int {
-  var number = 1
-  for line in contents.split('\n') {
-    if line.utf8() is none { break }
-    number += 1
+// Why the current row's dates can't be checked, if they can't.
+fn why_set_aside(rows: csv.Reader, columns: Columns) -> Topic? {
+  // This may be several entries run together, so nothing else about it can be trusted.
+  if has_suspected_ditto(rows.row) { return :suspected_ditto(last_line(rows)) }
+
+  // A stray or missing comma shifts the columns, so there's no telling which cells are the dates.
+  if rows.row.size != columns.count { return :cell_count(rows.row.size, columns.count) }
+
+  none
+}
+
+// Adds a remark for each finding about the current row, and a change for each date that's
+// respelled.
+fn check_dates(
+  rows: csv.Reader,
+  columns: Columns,
+  options: Options,
+  edit remarks: List<Remark>,
+  edit changes: List<csv.Change>,
+) {
+  (entry, findings) = Entry.check(rows.row[columns.death], rows.row[columns.burial], options)
+  for finding in take findings {
+    cells = Cells { death: entry.death.text, burial: entry.burial.text }
+    remarks.push(Remark { line: rows.line, topic: :dates(cells, finding) })
   }
 
-  number
+  for (column, event) in [(columns.death, Event.death), (columns.burial, Event.burial)] {
+    normal = entry.cell(event).text
+    if normal != rows.row[column] { changes.push(:set(rows.row_number, column, normal)) }
+  }
 }
+
+fn rewrite(text: Str, changes: [csv.Change]) -> Text {
+  csv.with_changes(text, csv.Writer.for_programs(','), changes) catch _ {
+    panic("the whole text was just read, and each change is to one of its rows")
+  }
+}
+
+// A row whose cells are all blank is neither the header nor an entry.
+fn next_filled_row(edit rows: csv.Reader) -> Bool {
+  loop {
+    // The error has the line on which the reader gave up, which may be far below the stray quote.
+    has_row = rows.next() catch error { fail Unreadable.not_csv(rows.line, error) }
+    if not has_row { return false }
+    if not rows.row.all(cell => cell.is_blank()) { return true }
+  }
+}
+
+fn has_suspected_ditto(row: [Text]) -> Bool { row.any(cell => is_suspected_ditto(cell)) }
+
+const padding = ascii_set(" \t")
+
+// A bare " that's typed as a ditto mark opens a quoted cell, which runs on to the next one. That
+// cell begins with what followed the mark: the next comma, or the end of its line.
+fn is_suspected_ditto(cell: Str) -> Bool {
+  rest = cell.bytes[cell.bytes.skip(0, padding)..]
+  (rest.starts_with(",") or rest.starts_with("\n") or rest.starts_with("\r\n")) and rest.has('\n')
+}
+
+// The line on which the current row ends.
+fn last_line(rows: csv.Reader) -> Int { rows.line + rows.row.sum(cell => cell.count("\n")) }
