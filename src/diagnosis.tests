@@ -30,7 +30,7 @@ fn expect_called(text: Str, kind: Unsupported?, x_rule: XRule) {
     none => :malformed(if text.is_ascii() { :other } else { :not_ascii })
   }
 
-  expect Cell.read(text, none, x_rule).reading == :refused([problem])
+  expect Cell.read(text, none, x_rule).state == :refused([problem])
 }
 
 test "text in brackets is a set only if it has a digit and no word" (

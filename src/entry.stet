@@ -12,8 +12,8 @@ pub data Entry { death: Cell, burial: Cell }
 pub type Event = death | burial
 
 // `text` is what goes in the normalized register.
-pub data Cell { text: Text, reading: Reading }
-pub type Reading = blank | refused(List<Problem>) | valid(Span)
+pub data Cell { text: Text, state: CellState }
+pub type CellState = blank | refused(List<Problem>) | valid(Span)
 
 pub type Finding =
   | blank(Event)
@@ -49,9 +49,9 @@ pub fn Entry.check(death: Str, burial: Str, options: Options) -> (Entry, List<Fi
 
   findings = entry.findings(options)
 
-  proof each_date_is_reported(findings, :death, entry.death.reading, death, options.x_rule)
-  proof each_date_is_reported(findings, :burial, entry.burial.reading, burial, options.x_rule)
-  proof if entry.death.reading is :valid(died) and entry.burial.reading is :valid(buried) {
+  proof each_date_is_reported(findings, :death, entry.death.state, death, options.x_rule)
+  proof each_date_is_reported(findings, :burial, entry.burial.state, burial, options.x_rule)
+  proof if entry.death.state is :valid(died) and entry.burial.state is :valid(buried) {
     gap_is_as_written(burial, buried, death, died, days: 0, options: options)
     if options.within is some(days) {
       gap_is_as_written(death, died, burial, buried, days, options)
@@ -64,22 +64,22 @@ pub fn Entry.check(death: Str, burial: Str, options: Options) -> (Entry, List<Fi
 pub fn Cell.read(written: Str, leeway: Leeway?, x_rule: XRule) -> Cell {
   spec spelled = spelling.normal_spelling(written.bytes)
   claim every span: Span {
-    is_valid_as(written, span, leeway, x_rule) == (result.reading == :valid(span))
+    is_valid_as(written, span, leeway, x_rule) == (result.state == :valid(span))
   }
 
-  claim (result.reading is :blank) == every c in written.bytes { c is ' ' | '\t' | '\r' | '\n' }
-  claim if result.reading is :refused(problems) { span.are_reasons_for(problems, spelled, x_rule) }
-  claim if result.reading is :valid(_) { result.text.bytes == spelled }
-  claim if result.reading is not :valid(_) { result.text == written }
+  claim (result.state is :blank) == every c in written.bytes { c is ' ' | '\t' | '\r' | '\n' }
+  claim if result.state is :refused(problems) { span.are_reasons_for(problems, spelled, x_rule) }
+  claim if result.state is :valid(_) { result.text.bytes == spelled }
+  claim if result.state is not :valid(_) { result.text == written }
   claim spelling.is_faithful(result.text, written)
 
   normal = spelling.normalize(written)
-  if normal.is_empty() { return Cell { text: written, reading: :blank } }
+  if normal.is_empty() { return Cell { text: written, state: :blank } }
   span = Span.read(normal, leeway, x_rule) catch refusal {
-    return Cell { text: written, reading: :refused(refusal.problems) }
+    return Cell { text: written, state: :refused(refusal.problems) }
   }
 
-  Cell { text: normal, reading: :valid(span) }
+  Cell { text: normal, state: :valid(span) }
 }
 
 pub fn Entry.cell(self, event: Event) -> read Cell {
@@ -91,15 +91,15 @@ pub fn Entry.cell(self, event: Event) -> read Cell {
 
 fn Entry.findings(self, options: Options) -> List<Finding> {
   claim result.has(:burial_before_death)
-    == (@death.reading is :valid(died)
-      and @burial.reading is :valid(buried)
+    == (@death.state is :valid(died)
+      and @burial.state is :valid(buried)
       and buried.is_before(died, options.leeway))
 
   claim every days: DayCount {
     result.has(:late_burial(days))
       == (options.within == days
-        and @death.reading is :valid(died)
-        and @burial.reading is :valid(buried)
+        and @death.state is :valid(died)
+        and @burial.state is :valid(buried)
         and is_buried_late(died, buried, days, options.leeway))
   }
 
@@ -107,8 +107,8 @@ fn Entry.findings(self, options: Options) -> List<Finding> {
     result.has(:lateness_needs_leeway(days))
       == (options.within == days
         and options.leeway is none
-        and @death.reading is :valid(died)
-        and @burial.reading is :valid(buried)
+        and @death.state is :valid(died)
+        and @burial.state is :valid(buried)
         and is_late_but_for_a_mark(died, buried, days))
   }
 
@@ -118,8 +118,8 @@ fn Entry.findings(self, options: Options) -> List<Finding> {
   }
 
   var findings = @death.findings(:death, options) + @burial.findings(:burial, options)
-  :valid(died) = @death.reading else return findings
-  :valid(buried) = @burial.reading else return findings
+  :valid(died) = @death.state else return findings
+  :valid(buried) = @burial.state else return findings
   match buried.precedes(died, options.leeway) {
     :definitely => findings.push(:burial_before_death)
     :needs_leeway => findings.push(:order_needs_leeway)
@@ -150,7 +150,7 @@ fn Cell.findings(self, event: Event, options: Options) -> List<Finding> {
     }
   }
 
-  match @reading {
+  match @state {
     :blank => [:blank(event)]
     :refused(problems) => problems.map(problem => Finding.refused(event, problem))
     :valid(span) => {

@@ -122,7 +122,7 @@ pub spec fn is_valid_as(written: Str, span: Span, leeway: Leeway?, x_rule: XRule
 }
 
 spec fn Cell.has_problem(self, problem: Problem) -> Bool {
-  @reading is :refused(problems) and problems.has(problem)
+  @state is :refused(problems) and problems.has(problem)
 }
 
 // The death has a latest possible day, and the burial's earliest is more than `days` after it.
@@ -182,13 +182,13 @@ spec fn has_mark(text: [u8]) -> Bool { text.has('?') or text.has('~') or text.ha
 proof fn each_date_is_reported(
   findings: [Finding],
   event: Event,
-  reading: Reading,
+  state: CellState,
   written: Str,
   x_rule: XRule,
 ) {
   spec cell = spelling.normal_spelling(written.bytes)
 
-  require match reading {
+  require match state {
     :blank => cell == []
     :valid(valid) => valid.is_written_as(cell, x_rule)
     :refused(problems) => span.are_reasons_for(problems, cell, x_rule)

@@ -2,6 +2,7 @@
 // here.
 import time
 import ./calendar { Day, Year, is_before }
+import ./pair { TwoDigits }
 import ./pattern { Pattern }
 import ./problem { Problem }
 
@@ -12,7 +13,6 @@ pub data Period { first: Day, last: Day }
 pub type XRule = level_1 | any_digit
 
 type Digit = Int where 0 <= it <= 9
-type TwoDigits = Int where 0 <= it <= 99
 type FourDigits = Int where 0 <= it <= 9999
 
 pub fn Period.read(text: [u8], x_rule: XRule) -> Period fails Problem {

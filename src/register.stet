@@ -9,12 +9,12 @@ pub data Checked { normalized: Text, entry_count: Int, remarks: List<Remark> }
 pub data Remark { line: Int, topic: Topic }
 
 pub type Topic =
-  | dates(Cells, Finding)
+  | dates(DateTexts, Finding)
   | cell_count(found: Int, expected: Int)
   | suspected_ditto(last_line: Int)
 
 // An entry's two dates, as they come back. There may be millions of remarks, so they keep no more.
-pub data Cells { death: Text, burial: Text }
+pub data DateTexts { death: Text, burial: Text }
 
 // Why the file as a whole can't be checked.
 pub type Unreadable =
@@ -109,8 +109,8 @@ fn check_dates(
 ) {
   (entry, findings) = Entry.check(rows.row[columns.death], rows.row[columns.burial], options)
   for finding in take findings {
-    cells = Cells { death: entry.death.text, burial: entry.burial.text }
-    remarks.push(Remark { line: rows.line, topic: :dates(cells, finding) })
+    texts = DateTexts { death: entry.death.text, burial: entry.burial.text }
+    remarks.push(Remark { line: rows.line, topic: :dates(texts, finding) })
   }
 
   for (column, event) in [(columns.death, Event.death), (columns.burial, Event.burial)] {

@@ -1,7 +1,7 @@
 // The report's wording: a line for each remark, and then a summary.
 import printf
 import ./entry { Event, Finding }
-import ./register { Cells, Checked, Remark, Unreadable }
+import ./register { Checked, DateTexts, Remark, Unreadable }
 
 // Each line names its kind, so that the report can be searched. A note is about something
 // that couldn't be checked or is worth a second look, and needn't be a mistake.
@@ -51,7 +51,7 @@ fn describe(remark: Remark) -> Text {
   match remark.topic {
     :cell_count(found, expected) => "{found.with_noun("cell", "cells")} where the header has {expected}, so the entry wasn't checked"
     :suspected_ditto(last_line) => "{ditto_joins(remark.line, last_line)} into one entry, so those lines weren't checked. {ditto_advice}"
-    :dates(cells, finding) => describe_finding(cells, finding)
+    :dates(texts, finding) => describe_finding(texts, finding)
   }
 }
 
@@ -61,32 +61,32 @@ fn ditto_joins(line: Int, last_line: Int) -> Text {
   "a suspected ditto mark (\") joins lines {line} to {last_line}"
 }
 
-fn describe_finding(cells: Cells, finding: Finding) -> Text {
+fn describe_finding(texts: DateTexts, finding: Finding) -> Text {
   match finding {
     :blank(event) => "{event.name} is blank, so the dates weren't compared"
-    :refused(event, problem) => "{quote(cells, event)}: {problem.reason()}"
+    :refused(event, problem) => "{quote(texts, event)}: {problem.reason()}"
     :single_reading(event, part, reading) => {
       which: Text = if part is :whole { "" } else { "the {part.name} of " }
-      "{which}{quote(cells, event)} can only be \"{reading}\""
+      "{which}{quote(texts, event)} can only be \"{reading}\""
     }
     :interval_needs_leeway(event) =>
-      "give --leeway to decide whether {quote(cells, event)} ends before it starts"
+      "give --leeway to decide whether {quote(texts, event)} ends before it starts"
     :order_needs_leeway =>
-      "give --leeway to decide the order of {quote(cells, :death)} and {quote(cells, :burial)}"
-    :burial_before_death => "{quote(cells, :burial)} is before {quote(cells, :death)}"
-    :late_burial(days) => describe_lateness(cells, days)
+      "give --leeway to decide the order of {quote(texts, :death)} and {quote(texts, :burial)}"
+    :burial_before_death => "{quote(texts, :burial)} is before {quote(texts, :death)}"
+    :late_burial(days) => describe_lateness(texts, days)
     :lateness_needs_leeway(days) =>
-      "give --leeway to decide whether {describe_lateness(cells, days)}"
+      "give --leeway to decide whether {describe_lateness(texts, days)}"
   }
 }
 
-fn describe_lateness(cells: Cells, days: Int) -> Text {
+fn describe_lateness(texts: DateTexts, days: Int) -> Text {
   unit = if days == 1 { "day" } else { "days" }
-  "{quote(cells, :burial)} is more than {days} {unit} after {quote(cells, :death)}"
+  "{quote(texts, :burial)} is more than {days} {unit} after {quote(texts, :death)}"
 }
 
-fn quote(cells: Cells, event: Event) -> Text {
-  text = if event is :death { cells.death } else { cells.burial }
+fn quote(texts: DateTexts, event: Event) -> Text {
+  text = if event is :death { texts.death } else { texts.burial }
   "{event.name} {in_quotes(text)}"
 }
 
