@@ -52,15 +52,24 @@ pub fn Date.single_reading(self, text: Str) -> Text? {
   }
 
   (first, last) = (@period.first, @period.last)
-  size = text.size - Int(@is_doubtful)
-  width = size - Int(first.year < 0)
+
+  // Without its mark and its minus sign, a byte each, the text's size says which fields it has.
+  unmarked_size = text.size - Int(@is_doubtful)
+  unsigned_size = unmarked_size - Int(first.year < 0)
+  has_month = unsigned_size >= "YYYY-MM".size
+  has_day = unsigned_size >= "YYYY-MM-DD".size
 
   // Two readings would put the first and last days apart, in a field that was written.
   is_single = first.year == last.year
-    and (width < "YYYY-MM".size or first.month == last.month)
-    and (width < "YYYY-MM-DD".size or first.day == last.day)
+    and (not has_month or first.month == last.month)
+    and (not has_day or first.day == last.day)
+  if not is_single or not text.has('X') { return none }
 
-  if is_single and text.has('X') { "{first}"[..size] + text[size..] } else { none }
+  // A day prints in full, with the same sign as the text, so cut it to the fields that were
+  // written.
+  filled_in = "{first}"[..unmarked_size]
+  mark = text[unmarked_size..]
+  filled_in + mark
 }
 
 // The text is the date's period, followed by one mark if the date is doubtful.

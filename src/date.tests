@@ -90,7 +90,7 @@ test "what isn't EDTF is malformed" {
   expect Date.read(short, :level_1) fails :malformed(:too_few_digits)
   expect Date.read(each("1850–03", "1850\u{a0}"), :level_1) fails :malformed(:not_ascii)
   other = each("?", "Y", "YULE", "C. 1850", "04-03-1850", "18?0", "1850-03-04T", "1850-")
-  expect Date.read(other, :level_1) fails :malformed(:other)
+  expect Date.read(other, :level_1) fails :malformed(:unrecognized)
 }
 
 fn single_reading_of(text: Str) -> Text? { Date.read(text, :any_digit).single_reading(text) }

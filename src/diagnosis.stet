@@ -16,7 +16,9 @@ const full_widths = [4, 2, 2]
 pub fn diagnose(text: Str, problem: Problem, x_rule: XRule) -> Problem {
   spec left_out = left_out_kind(text.bytes, x_rule)
   claim if left_out is :season { result == :unsupported(:season) }
-  claim if left_out is some(kind) and problem is :malformed(:other) { result == :unsupported(kind) }
+  claim if left_out is some(kind) and problem is :malformed(:unrecognized) {
+    result == :unsupported(kind)
+  }
 
   // Only a season is excused from being impossible, and nothing becomes impossible here.
   claim if left_out is none
@@ -30,10 +32,13 @@ pub fn diagnose(text: Str, problem: Problem, x_rule: XRule) -> Problem {
   date = text.trim_prefix("-")
   fields = date.split('-').list()
   if is_season(fields, x_rule) { return :unsupported(:season) }
-  if problem is not :malformed(:other) { return problem }
+  if problem is not :malformed(:unrecognized) { return problem }
 
   if has_long_year(text) { return :unsupported(:long_year) }
   if has_time_of_day(date) { return :unsupported(:time_of_day) }
+
+  // A date with all its digits is always recognized, even if it's impossible. So one whose fields
+  // are full gets this far only if it has an X where level 1 allows none, without --any-digit.
   if has_full_fields(fields) { return :unsupported(:inner_x) }
   if has_full_fields(fields.map(field => field.trim_chars(marks))) {
     return :unsupported(:inner_mark)

@@ -27,7 +27,7 @@ fn spell(pieces: [Piece]) -> Text { pieces.map(piece => piece.written).join("") 
 fn expect_called(text: Str, kind: Unsupported?, x_rule: XRule) {
   problem: Problem = match kind {
     some(unsupported) => :unsupported(unsupported)
-    none => :malformed(if text.is_ascii() { :other } else { :not_ascii })
+    none => :malformed(if text.is_ascii() { :unrecognized } else { :not_ascii })
   }
 
   expect Cell.read(text, none, x_rule).state == :refused([problem])

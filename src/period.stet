@@ -40,13 +40,13 @@ pub fn Period.read(text: [u8], x_rule: XRule) -> Period fails Problem {
   // Level 1 goes first, so that its dates, and the year -0000, have the same reasons by either
   // rule.
   read_level_1(text) catch problem {
-    if x_rule is :level_1 or problem is not :malformed(:other) { fail problem }
+    if x_rule is :level_1 or problem is not :malformed(:unrecognized) { fail problem }
     read_any_digit(text)
   }
 }
 
 fn read_any_digit(text: [u8]) -> Period fails Problem {
-  pattern = Pattern.read(text) else fail Problem.malformed(:other)
+  pattern = Pattern.read(text) else fail Problem.malformed(:unrecognized)
   first = pattern.find_day(:first) else fail Problem.impossible(pattern.why_impossible())
   last = pattern.find_day(:last) else panic("if a day fits, then there's a last one")
   Period { first, last }
@@ -63,7 +63,7 @@ fn read_level_1(text: [u8]) -> Period fails Problem {
       one_month(signed(is_negative, four_digits(a, b, c, d)), two_digits(e, f))
     [a, b, c, d, '-', e, f, '-', g, h] =>
       one_day(signed(is_negative, four_digits(a, b, c, d)), two_digits(e, f), two_digits(g, h))
-    else => fail Problem.malformed(:other)
+    else => fail Problem.malformed(:unrecognized)
   }
 }
 
@@ -107,7 +107,7 @@ fn four_digits(a: u8, b: u8, c: u8, d: u8) -> FourDigits {
 fn two_digits(tens: u8, ones: u8) -> TwoDigits { digit(tens) * 10 + digit(ones) }
 
 fn digit(byte: u8) -> Digit {
-  if not byte.is_digit() { fail Problem.malformed(:other) }
+  if not byte.is_digit() { fail Problem.malformed(:unrecognized) }
   Int(byte - '0')
 }
 

@@ -36,5 +36,5 @@ test "an impossible date has its reason" {
 
 test "nothing else is read as a date" {
   text = each("", "-", "850", "1850-3", "1850-03-4", "1850-", "+1850", "--1850", "18S0", "1850.03")
-  expect Period.read(text, :level_1) fails :malformed(:other)
+  expect Period.read(text, :level_1) fails :malformed(:unrecognized)
 }

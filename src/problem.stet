@@ -28,14 +28,16 @@ pub table Unsupported | reason: Str {
   significant_digits  | "significant digits aren't supported"
 }
 
-// It isn't EDTF.
+// It isn't EDTF. From a reader, `unrecognized` only means that the text has none of that reader's
+// forms. So `Period.read` may then try X in any digit, and `diagnose` looks for a better reason.
+// The archivist sees this one only if there's none.
 pub table Malformed | reason: Str {
   negative_zero     | "the year 0000 has no minus sign"
   too_few_digits    | "a year needs four digits, and a month or day needs two"
   not_ascii         | "it has a character that EDTF doesn't use, such as a long dash or a no-break space"
   no_ends           | "an interval needs a date at one end or both"
   many_slashes      | "an interval has one slash, and a date is written YYYY-MM-DD"
-  other             | "expected YYYY, YYYY-MM or YYYY-MM-DD, with X for unspecified digits"
+  unrecognized      | "expected YYYY, YYYY-MM or YYYY-MM-DD, with X for unspecified digits"
 }
 
 pub fn Problem.reason(self) -> Text {

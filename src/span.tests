@@ -50,4 +50,4 @@ test "a reason that both ends share is given once" {
 
 expect problems(each("/", "../..", "/..", "../")) == [:malformed(:no_ends)]
 expect problems(each("04/03/1850", "1850//", "1850/1851/1852")) == [:malformed(:many_slashes)]
-expect problems(each("..", "1850/...", "1850/..?", "1850/?")) == [:malformed(:other)]
+expect problems(each("..", "1850/...", "1850/..?", "1850/?")) == [:malformed(:unrecognized)]
