@@ -1,16 +1,39 @@
 # burial-dates
 
-Checks and normalizes the dates of a burial register, written in the Extended Date/Time Format
-(EDTF), levels 0 and 1, and if you ask, with level 2's X in any digit. It keeps their doubt intact,
-and flags burials that definitely come before the death, or if you ask, too long after it.
+This command is for archivists who transcribe old burial registers, where a digit may be unreadable
+or a date only rough. You give it a register with a death date and a burial date for each entry,
+written in the Extended Date/Time Format (EDTF), levels 0 and 1. It gives the register back with its
+dates spelled in one standard way and their doubt intact. It also reports the dates that it can't
+accept, and each *conflict*, which is a burial that definitely comes before the death.
 
 ## Running it
+
+The file example.csv holds this register:
+
+    name,death,burial
+    Ann Bell,1850-03-04,1850-03-07
+    John Cole,1850-03-xx ?~,1850-03-02
+    Mary Dunn,1851-06,1851-05-30
+    Tom Eyre,1852-02-30,1852-03-02
+    Jane Ford,1853-21,1853-04/1853-05
+    Will Gray,1854-09-20~,1854-09-01
+
+Build the program, and run it on that file:
 
     stet build
     tmp/main --leeway 7 example.csv > normalized.csv
 
-The normalized register goes to standard output, and the report to standard error (add
-`2> report.txt` to keep it). Don't redirect either onto the register itself.
+The register comes out in normalized.csv. Only John Cole's death is spelled differently:
+
+    name,death,burial
+    Ann Bell,1850-03-04,1850-03-07
+    John Cole,1850-03-XX%,1850-03-02
+    Mary Dunn,1851-06,1851-05-30
+    Tom Eyre,1852-02-30,1852-03-02
+    Jane Ford,1853-21,1853-04/1853-05
+    Will Gray,1854-09-20~,1854-09-01
+
+The report appears on your screen:
 
     line 4: conflict: burial "1851-05-30" is before death "1851-06"
     line 5: impossible: death "1852-02-30": February 1852 has 29 days
@@ -18,12 +41,15 @@ The normalized register goes to standard output, and the report to standard erro
     line 7: conflict: burial "1854-09-01" is before death "1854-09-20~"
     6 entries: 2 burials before death, 2 other problems, 0 notes
 
-`--leeway DAYS` says how far off, either way, each uncertain or approximate date may be. Without
-it those dates prove no conflict, and line 7 gets only a note that asks for it.
+The register goes to standard output and the report to standard error, so add `2> report.txt` to
+keep the report. **Don't redirect either onto the register itself,** since that empties the file
+before the program can read it.
 
-`--any-digit` lets [any digit be an X](#an-x-in-any-digit).
-
-`--within DAYS` reports [a burial that comes too long after the death](#late-burials).
+There are three options:
+- `--leeway DAYS` says how far off, either way, each uncertain or approximate date may be. Without
+  it those dates prove no conflict, and line 7 gets only a note that asks for it.
+- `--any-digit` lets [any digit be an X](#an-x-in-any-digit).
+- `--within DAYS` reports [a burial that comes too long after the death](#late-burials).
 
 The exit code is 0 if there are no problems (notes don't count), 1 if there are some, 2 if the
 command line or the file can't be read, and 3 if the register or the report couldn't be written.
@@ -31,9 +57,9 @@ If the register's reader stops early, as `| head` does, it may be 141, with no r
 
 ## The register
 
-It's a UTF-8, comma-separated file, or standard input if none is named. Its header has the columns
-`death` and `burial`, among any others. If you edit it in a spreadsheet, format those two as text,
-or the spreadsheet may rewrite the dates.
+The register is a UTF-8, comma-separated file. If you name none, it's read from standard input. Its
+header has the columns `death` and `burial`, among any others. If you edit it in a spreadsheet,
+format those two as text, or the spreadsheet may rewrite the dates.
 
 | Write | For |
 |-|-|
@@ -125,73 +151,39 @@ The rule for suspected dittos has these limits:
 
 So **compare the summary's count of entries with your own.** If it's lower, look for a stray quote.
 
-## What's proved, and what's tested
+## What's proved, and what's only tested
 
-The proofs about dates cover the check of one entry, from the text of its two cells to the two cells
-that come back and the list of what was found. Getting your cells and options to that check, and
-printing its answers, are only tested. An entry with a suspected ditto or the wrong number of cells
-isn't checked, so the proofs say nothing of it.
+A proof covers every possible input, while a test covers only those that were tried. For any entry
+whose two dates are checked, with any options, these things are proved:
 
-For any two cells and any options, it's proved that:
-- A valid date is normalized just as described above. It keeps exactly the digits and Xs that were
-  written, no digits are joined up, no mark is moved out of the middle of a date, and each end of an
-  interval keeps its uncertainty and its approximation. Any other cell keeps its text.
-- A date such as `1850-03-XX` is read as exactly the days of the Gregorian calendar that agree with
-  its digits. With `--any-digit`, one such as `1850-XX-04` runs from the first day that agrees to
-  the last. Each end of an interval is read from its own side of the slash.
-- A cell is accepted exactly when it has one of the forms above, its dates are real, and it doesn't
-  definitely end before it starts. Level 2's Xs are among those forms only with `--any-digit`.
-- An entry is a conflict exactly when both cells are accepted, and the burial's latest possible day
-  is before the death's earliest. That compares the death's start with the burial's end. It's never
-  a conflict if some days that fit those two dates are in order, or if either has a mark and no
-  leeway is given. A larger leeway never turns two dates that could be in order into a conflict.
-- An entry is late exactly when `--within DAYS` is given, both cells are accepted, and the burial's
-  earliest possible day is more than DAYS days after the death's latest. That compares the death's
-  end with the burial's start. It's never late if some days that fit those two dates are in time, or
-  if either has a mark and no leeway is given.
-- An entry gets the note that asks for a leeway to decide whether it's late exactly when
-  `--within DAYS` is given and `--leeway` isn't, both cells are accepted, the burial's start is more
-  than DAYS days after the death's end as they're written, and either of those two has a mark. So
-  with no leeway, an entry whose dates would be late with some leeway is either late or has that
-  note, and never both.
-- No entry is both late and a conflict. `--within` changes neither whether it's a conflict nor the
-  two cells that come back.
-- Seasons (`1850-21` to `1850-41`, `185X-21`, and with `--any-digit`, `1850-2X` to `1850-4X`), times
-  of day (`1850-03-04T10…`) and long years (`Y170000002`, or five digits or more) are refused as
-  unsupported, each under its own name.
-- Any other date is called impossible exactly when it has one of the forms above and no real day
-  agrees with it, unless its year is `-0000`. The only other thing that's called impossible is an
-  interval that definitely ends before it starts.
-- Each of those impossible or unsupported dates is found, whatever is wrong with the other cell or
-  with the other end of its interval. But a cell with two slashes or more is just called malformed.
+- **Your transcription is kept.** Normalizing never adds, drops or changes a digit or an X, and
+  never loses a date's doubt. A date that's refused keeps its text.
+- **Dates mean what they say.** A cell is accepted exactly when it has one of the forms above, its
+  dates are real, and it doesn't definitely end before it starts. Each date runs from the first
+  Gregorian day that agrees with its digits to the last.
+- **Bad dates are found.** Each impossible date in those forms is found, and a real date is never
+  called impossible. Seasons, and times of day and long years as in `1850-03-04T10:00` and
+  `Y170000002`, are found to be unsupported. But a cell with several slashes is just malformed.
+- **Conflicts are definite.** Two accepted dates are a conflict exactly when the burial's latest
+  possible day is before the death's earliest.
+- **Late burials are definite.** Two accepted dates are late exactly by [the rule
+  above](#late-burials), and the note in place of that line is given just as it says. No entry is
+  both late and a conflict, and `--within` changes neither the conflicts nor the normalized dates.
+- **Doubt needs leeway.** With no `--leeway`, a mark on either of the two dates that are compared
+  rules out a conflict or a late burial.
 
-Two more things are proved of one date at a time, and only tested of a whole register:
-- `--any-digit` doesn't change the days that a date stands for, or the reason why it's refused,
-  unless it has an X where only level 2 allows one.
-- A date is found to have a single reading exactly when it has Xs and just one way of filling them
-  in gives a real date. A date of level 1 never has a single reading.
+It's also proved that a checked register ends with exit code 0 or 1 only if writing the register and
+writing the report both succeeded.
 
-It's also proved that once a register has been checked, the exit code is 0 or 1 only if writing the
-register and writing the report both succeeded.
+The rest is only tested, on examples, on a million entries, and on random registers whose answers
+are worked out separately. That includes:
 
-Only tested, by examples, on a million entries, and by comparing all that's printed for drawn
-registers with a slow model:
-- that each entry is checked with the `--leeway`, `--any-digit` and `--within` that you gave
-- reading the CSV, finding its two columns or saying why one is missing, and that every row comes
-  back in order, with its dates normalized and nothing else changed
-- finding suspected dittos, which is also tried on drawn registers with bare ditto marks in any
-  columns and rows
-- the lines that are named for broken quoting, on drawn registers that are broken in each way
-- which reason an impossible date is given, such as a month that doesn't exist or a day past its end
-- the report: that each finding gets its line, with the right line number and wording, and the
-  summary and the choice of exit code
-- that a late entry's line, or the note in its place, comes last, and that `--within` leaves the
-  rest of the register and the report's other remarks as they were
-- the other notes, about blank dates, leeway that wasn't given and single readings, and the reading
-  that such a note gives
-- the other reasons for a refusal, such as level 2's forms, a time after a space or after a date
-  with X, and what's malformed, such as words in brackets
+- reading the file, finding its columns, and passing your dates and options to the check
+- noticing ditto marks, broken quoting and rows with the wrong number of cells
+- giving every row back in order, with nothing but its dates changed
+- the report's lines, line numbers, wording and summary, and the choice of exit code
+- which reason an impossible date is given, the other reasons for refusing a date, and the other
+  notes
+- that the program doesn't crash, even on a damaged file
 
-It isn't proved that the program never panics. The tests also try it on damaged input.
-
-At run time the program can only read the file that it's given, and can write no file.
+The program can only read the file that you give it, and can't write to any file itself.
